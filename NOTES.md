@@ -1,0 +1,14 @@
+# Notes
+
+## Open questions about the spec
+- **What is a failing check bit?** Taken to be a flip of the parity bit that a check keeps in memory, which sounds that check's alarm alone. It isn't a check that's stuck on or off.
+- **Is a design over its wiring limit rejected?** Every rejection has to show a missed fault or two that look alike, and such a design may have neither. So the wire that would pass a limit is refused when it's placed.
+- **Should progress outlast the program?** The spec doesn't ask for it, so nothing is saved, and every mission is open from the start.
+
+## Rules that must always hold
+1. A check sounds its alarm exactly when an odd number of the bits that it watches have flipped.
+2. I win when, and only when, every fault listed for the mission has its own distinct, nonempty set of alarms.
+3. When my design is rejected, I'm shown a listed fault that it really misses, or two that really look alike.
+4. My design never has more wires than the mission allows, and a wire that fits is never refused.
+5. Every mission can be won within its wiring limit.
+6. A winning design repairs every listed fault, so my message survives. A rejected design garbles it.

@@ -1,15 +1,22 @@
-// The terms of a puzzle: the size of its table and the faults to guard against.
+// The terms of a puzzle: the size of its table, the faults to guard against and the wiring limits.
 import ./memory { Bit, Cell, Check, Fault, max_bits, max_checks }
 
 pub type BitCount = Int where 1 <= it <= max_bits
 pub type CheckCount = Int where 1 <= it <= max_checks
+
+// A place in the table, where a wire can join a check to a data bit.
+pub data Slot { check: Check, bit: Bit }
 
 pub data Rules {
   bits: BitCount,
   checks: CheckCount,
   has_failing_checks: Bool = false,
   has_double_flips: Bool = false,
+  max_wires: Size? = none,
+  max_wires_per_check: Size? = none,
 }
+
+pub fn Rules.has_slot(self, slot: Slot) -> Bool { slot.check < @checks and slot.bit < @bits }
 
 pub fn Rules.data_cells(self) -> List<Cell> {
   List.filled_by(@bits, bit => Cell.data_bit(Bit(bit)))

@@ -1,5 +1,5 @@
 // The player's table of parity checks. A wire in the table makes a check watch a data bit.
-import ./memory { Check, Word, max_checks }
+import ./memory { Cell, Check, Fault, Word, max_checks }
 import ./rules { Rules, Slot }
 
 // A check's row has a 1 for each data bit that the check is wired to.
@@ -12,8 +12,6 @@ pub type Design { pub readonly rules: Rules, rows: [u8; max_checks] }
   // The wiring limits are never passed.
   claim is_within(@rows.sum(row => row.count_ones()), @rules.max_wires)
   claim every row in @rows { is_within(row.count_ones(), @rules.max_wires_per_check) }
-
-pub Design is Equal
 
 spec fn is_within(wires: Int, limit: Size?) -> Bool {
   if limit is some(most) { wires <= most } else { true }
@@ -52,4 +50,74 @@ pub fn Design.toggle(edit self, slot: Slot) {
   }
 
   @rows[slot.check] ^= u8(1) << slot.bit
+}
+
+// A check watches the data bits that it's wired to, and its own check bit.
+pub fn Design.watches(self, check: Check, cell: Cell) -> Bool {
+  match cell {
+    :data_bit(bit) => @has_wire(Slot { check, bit })
+    :check_bit(owner) => owner == check
+  }
+}
+
+// A set of checks whose alarms are sounding, with a 1 for each.
+pub type Alarms = u8 where it < 1 << max_checks
+
+pub fn is_sounding(alarms: Alarms, check: Check) -> Bool { (alarms & (u8(1) << check)) != 0 }
+
+// Whether an odd number of the cells that this check watches are set in the word.
+pub fn Design.is_odd(self, check: Check, word: Word) -> Bool {
+  watched = u16(@rows[check]) | Cell.check_bit(check).mask()
+  (word & watched).count_ones() % 2 == 1
+}
+
+// Runs every check on a word.
+pub fn Design.alarms(self, word: Word) -> Alarms {
+  claim every check: Check { is_sounding(result, check) == @is_odd(check, word) }
+
+  var alarms: Alarms = 0
+  for check in 0..max_checks {
+    if @is_odd(check, word) { alarms |= u8(1) << check }
+  }
+
+  alarms
+}
+
+// Whether the fault flips an odd number of the cells that the check watches.
+pub spec fn trips(design: Design, fault: Fault, check: Check) -> Bool {
+  match fault {
+    :single(cell) => design.watches(check, cell)
+    :double(first, second) => design.watches(check, first) != design.watches(check, second)
+  }
+}
+
+pub fn Design.alarms_of(self, fault: Fault) -> Alarms {
+  claim every check: Check { is_sounding(result, check) == trips(self, fault, check) }
+
+  prove every check: Check { @is_odd(check, fault.flips()) == trips(self, fault, check) } by {
+    parity_of_fault(self, fault, check)
+  }
+
+  @alarms(fault.flips())
+}
+
+proof fn parity_of_fault(design: Design, fault: Fault, check: Check) {
+  claim design.is_odd(check, fault.flips()) == trips(design, fault, check)
+
+  match fault {
+    :single(cell) => parity_of_cell(design, cell, check)
+    :double(first, second) => {
+      parity_of_cell(design, first, check)
+      parity_of_cell(design, second, check)
+      parity_is_linear(design, first.mask(), second.mask(), check)
+    }
+  }
+}
+
+proof fn parity_of_cell(design: Design, cell: Cell, check: Check) {
+  claim design.is_odd(check, cell.mask()) == design.watches(check, cell)
+}
+
+pub proof fn parity_is_linear(design: Design, a: Word, b: Word, check: Check) {
+  claim design.is_odd(check, a ^ b) == (design.is_odd(check, a) != design.is_odd(check, b))
 }

@@ -43,3 +43,13 @@ test "a design agrees with a plain set of wires" (slots: List<Slot>) {
     expect design.wire_count() == wires.size and wires.all(wire => design.has_wire(wire))
   }
 }
+
+test "two watched flips cancel out, and a check bit sounds only its own alarm" {
+  var design = Design.new(Rules { bits: 3, checks: 2 })
+  for wire in [slot(0, 0), slot(0, 1), slot(1, 1)] { design.toggle(wire) }
+  expect design.alarms(0b001) == 0b01
+  expect design.alarms(0b010) == 0b11
+  expect design.alarms(0b011) == 0b10
+  expect design.alarms(0b100) == 0
+  expect design.alarms(Cell.check_bit(1).mask()) == 0b10
+}

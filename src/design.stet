@@ -52,6 +52,19 @@ pub fn Design.toggle(edit self, slot: Slot) {
   @rows[slot.check] ^= u8(1) << slot.bit
 }
 
+// Builds a design from a picture such as "x.x .xx", which has a word for each check and an x for
+// each wire.
+pub fn Design.from_picture(rules: Rules, picture: Str) -> Design {
+  var design = Design.new(rules)
+  for check, row in picture.words().list() {
+    for bit, mark in row.bytes {
+      if mark == 'x' { design.toggle(Slot { check, bit }) }
+    }
+  }
+
+  design
+}
+
 // A check watches the data bits that it's wired to, and its own check bit.
 pub fn Design.watches(self, check: Check, cell: Cell) -> Bool {
   match cell {

@@ -1,0 +1,111 @@
+// The missions, in the order in which they teach their ideas.
+import ./design { Design }
+import ./rules { Rules }
+import ./verdict
+
+pub data Mission {
+  title: Text,
+  briefing: Text,
+  rules: Rules,
+  // As `Design.from_picture` reads it.
+  solution_picture: Text,
+}
+
+// It's wired by the same calls as a player's design, so it's within the wiring limits.
+pub fn Mission.solution(self) -> Design {
+  Design.from_picture(@rules, @solution_picture) catch _ {
+    panic("a known solution passes its wiring limit")
+  }
+}
+
+// The build works this out.
+const every_solution_wins = missions.all(mission => verdict.first_flaw(mission.solution()) is none)
+
+pub proof fn every_mission_can_be_won() { claim every_solution_wins }
+
+pub const missions: List<Mission> = [
+  Mission {
+    title: "First Light",
+    briefing: "Radiation may flip any one of three bits. A check sounds its alarm when an odd number "
+      + "of the bits wired to it flip. Wire checks A and B so that the alarms say which bit it was.",
+    rules: Rules { bits: 3, checks: 2 },
+    solution_picture: "x.x .xx",
+  },
+  Mission {
+    title: "Seven Sisters",
+    briefing: "The star tracker has seven bits to guard, and room for only three checks. "
+      + "Your instructor says that this is exactly enough.",
+    rules: Rules { bits: 7, checks: 3 },
+    solution_picture: "x.x.x.x .xx..xx ...xxxx",
+  },
+  Mission {
+    title: "Who Checks the Checks?",
+    briefing: "Each check keeps a bit of its own in memory, and now that can flip too. It sounds "
+      + "only its own alarm. Don't let the satellite blame good data for that.",
+    rules: Rules { bits: 4, checks: 3, has_failing_checks: true },
+    solution_picture: "xx.x x.xx .xxx",
+  },
+  Mission {
+    title: "Copper Budget",
+    briefing: "The check bits are shielded again, but the shield is heavy, and every gram counts. "
+      + "Guard a whole byte with no more than 12 wires.",
+    rules: Rules { bits: 8, checks: 4, max_wires: 12 },
+    solution_picture: "x.x.x... .xx...x. ...xx..x .....xxx",
+  },
+  Mission {
+    title: "Shields Off",
+    briefing: "The shield didn't make the weight limit, so check bits can fail once more. "
+      + "You get six more wires to make up for it.",
+    rules: Rules { bits: 8, checks: 4, has_failing_checks: true, max_wires: 18 },
+    solution_picture: "xx.xx.x. x.xx.xx. .xxx...x ....xxxx",
+  },
+  Mission {
+    title: "Glancing Blow",
+    briefing: "A particle that comes in at an angle can flip two neighboring bits at once. "
+      + "A check that watches both counts two flips, which is even, and stays quiet.",
+    rules: Rules { bits: 5, checks: 4, has_double_flips: true },
+    solution_picture: "x...x .x... ..x.x ...x.",
+  },
+  Mission {
+    title: "Two-Pin Gates",
+    briefing: "The only parity gates left in the lab have two inputs, so each check can watch "
+      + "just two bits. Neighbors still flip together.",
+    rules: Rules { bits: 6, checks: 4, has_double_flips: true, max_wires_per_check: 2 },
+    solution_picture: "x...x. .x...x ..x.x. ...x.x",
+  },
+  Mission {
+    title: "Solar Flare",
+    briefing: "The Sun is waking up. Four checks can make 15 sets of alarms, and you need 13 of "
+      + "them. The order of the columns matters now.",
+    rules: Rules { bits: 7, checks: 4, has_double_flips: true, max_wires: 12 },
+    solution_picture: "x...x.x .x...x. ..x.xx. ...x.xx",
+  },
+  Mission {
+    title: "Van Allen Belt",
+    briefing: "Nothing is safe here. The check bits lie right after the data in memory, and any "
+      + "bit or any two neighbors can flip, even bit 5 with check bit A.",
+    rules: Rules {
+      bits: 5,
+      checks: 5,
+      has_failing_checks: true,
+      has_double_flips: true,
+      max_wires: 12,
+      max_wires_per_check: 3,
+    },
+    solution_picture: "x..x. .x..x x.x.. .x.x. ..x.x",
+  },
+  Mission {
+    title: "Graduation Flight",
+    briefing: "This one really flies. A whole byte, 25 faults and only 31 sets of alarms to go "
+      + "around. The rest of the school is watching.",
+    rules: Rules {
+      bits: 8,
+      checks: 5,
+      has_failing_checks: true,
+      has_double_flips: true,
+      max_wires: 20,
+      max_wires_per_check: 5,
+    },
+    solution_picture: "x.xx..x. .xx.xx.. x.x.x..x .x..x.x. ...x.x.x",
+  },
+]

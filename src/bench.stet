@@ -1,0 +1,66 @@
+// The player's work on one mission: a design, a cursor in it, and the steps that can be undone.
+import ./design { Design, Refusal }
+import ./memory { Bit }
+import ./rules { Rules, Slot }
+
+pub type Bench {
+  pub readonly design: Design,
+  pub readonly cursor: Slot,
+  // Why the last toggle did nothing, until the player does something else.
+  pub readonly refusal: Refusal? = none,
+  earlier_designs: List<Design> = [],
+}
+  claim @design.rules.has_slot(@cursor)
+
+  // Undoing can't bring in another mission's limits.
+  claim every earlier in @earlier_designs { earlier.rules == @design.rules }
+
+pub fn Bench.new(rules: Rules) -> Bench {
+  Bench { design: Design.new(rules), cursor: Slot { check: 0, bit: 0 } }
+}
+
+pub table Direction | checks: Int | bits: Int {
+  up                | -1          | 0
+  down              | 1           | 0
+  left              | 0           | -1
+  right             | 0           | 1
+}
+
+// The cursor wraps around at the table's edges.
+pub fn Bench.move(edit self, direction: Direction) {
+  @refusal = none
+  @cursor = Slot {
+    check: (@cursor.check + direction.checks).floor_mod(@design.rules.checks),
+    bit: (@cursor.bit + direction.bits).floor_mod(@design.rules.bits),
+  }
+}
+
+pub fn Bench.toggle(edit self) {
+  before = @design
+  @design.toggle(@cursor) catch refusal {
+    @refusal = refusal
+    return
+  }
+
+  @refusal = none
+  @earlier_designs.push(before)
+}
+
+// Jumps to a bit in the cursor's row and toggles it, if the table has that bit.
+pub fn Bench.toggle_bit(edit self, bit: Bit) {
+  if bit >= @design.rules.bits { return }
+  @cursor.bit = bit
+  @toggle()
+}
+
+pub fn Bench.clear(edit self) {
+  @refusal = none
+  if @design.wire_count() == 0 { return }
+  @earlier_designs.push(@design)
+  @design = Design.new(@design.rules)
+}
+
+pub fn Bench.undo(edit self) {
+  @refusal = none
+  if @earlier_designs.pop() is some(earlier) { @design = earlier }
+}

@@ -1,0 +1,121 @@
+// The screen on which a design is wired: the table, the briefing, and every fault's alarms.
+import extra/term_ui as ui
+import extra/tui { Run, Style }
+import ./bench { Bench }
+import ./design { Design }
+import ./look { line, run }
+import ./memory { Cell, Check, Fault }
+import ./rules { Slot }
+import ./verdict
+import ./wording
+
+const faults_per_column = 7
+
+pub fn show(edit bench: Bench, briefing: Str) {
+  ui.row(height: :fixed(10), () => {
+    ui.panel("Parity checks", width: :fixed(38), padding: (1, 0), () => {
+      wiring_table(bench.design, bench.cursor)
+      ui.spacer()
+      wire_gauge(bench.design)
+    })
+
+    ui.panel("Briefing", width: :fill, padding: (1, 0), () => ui.text(briefing))
+  })
+
+  fault_list(bench.design, Cell.data_bit(bench.cursor.bit))
+  ui.column(height: :fill, padding: (1, 0), () => status(bench))
+  look.key_bar([("←↑↓→", "move"), ("Space", "wire"), ("u", "undo"), ("c", "clear"), ("q", "quit")])
+  handle_keys(edit bench)
+}
+
+fn handle_keys(edit bench: Bench) {
+  if ui.is_pressed(:up) or ui.is_pressed(:char('k')) { bench.move(:up) }
+  if ui.is_pressed(:down) or ui.is_pressed(:char('j')) { bench.move(:down) }
+  if ui.is_pressed(:left) or ui.is_pressed(:char('h')) { bench.move(:left) }
+  if ui.is_pressed(:right) or ui.is_pressed(:char('l')) { bench.move(:right) }
+  if ui.is_pressed(:char(' ')) { bench.toggle() }
+  if ui.is_pressed(:char('u')) { bench.undo() }
+  if ui.is_pressed(:char('c')) { bench.clear() }
+  for bit in 0..bench.design.rules.bits {
+    if ui.is_pressed(:char(Char(u8('1' + bit)))) { bench.toggle_bit(bit) }
+  }
+}
+
+pub fn wiring_table(design: Design, cursor: Slot?) {
+  line([run("bit ", look.faint)] + design.rules.data_cells().map(cell => run(" {cell.label()} ")))
+  for check in 0..design.rules.checks { line(check_row(design, check, cursor)) }
+}
+
+fn check_row(design: Design, check: Check, cursor: Slot?) -> List<Run> {
+  var runs: List<Run> = [run(" {Cell.check_bit(check).label()}  ", look.strong)]
+  for bit in 0..design.rules.bits {
+    slot = Slot { check, bit }
+    (mark, style) = if design.has_wire(slot) { ("●", look.accent) } else { ("·", look.plain) }
+    runs.push(
+      if cursor == slot {
+        run("[{mark}]", Style { ..style, reverse: true })
+      } else {
+        run(" {mark} ", style)
+      }
+    )
+  }
+
+  if design.rules.max_wires_per_check is some(limit) {
+    used = design.wires_on(check)
+    runs.push(run("  {used}/{limit}", if used == limit { look.warning } else { look.faint }))
+  }
+
+  runs
+}
+
+fn wire_gauge(design: Design) {
+  used = design.wire_count()
+  limit = design.rules.max_wires else return ui.label("Wires: {used}")
+  line([
+    run(
+      "Wires: {"{used}".pad_start(2)}/{limit} ",
+      if used == limit { look.warning } else { look.plain },
+    ),
+    run("■".repeat(used), look.accent),
+    run("·".repeat(limit - used), look.faint),
+  ])
+}
+
+// The faults that flip the cell under the cursor stand out, since a toggle changes their alarms.
+fn fault_list(design: Design, pointed_at: Cell) {
+  faults = design.rules.faults()
+  identified = faults.count(fault => verdict.flaw_of(design, fault) is none)
+  title = "Faults and their alarms: {identified} of {faults.size} identified"
+  ui.panel(title, height: :fixed(faults_per_column + 2), padding: (1, 0), () => ui.row(() => {
+    for group in faults.chunks(faults_per_column) {
+      ui.column(width: :fixed(19), () => {
+        for fault in group {
+          line(fault_entry(design, fault, pointed_at.is_set_in(fault.flips())))
+        }
+      })
+    }
+  }))
+}
+
+fn fault_entry(design: Design, fault: Fault, is_pointed_at: Bool) -> List<Run> {
+  label = run(fault.label().pad_end(3), Style { bold: is_pointed_at, reverse: is_pointed_at })
+  outcome = match verdict.flaw_of(design, fault) {
+    none => run(" ok", look.good)
+    some(:missed(_)) => run(" missed", look.bad)
+    some(:alike(_, twin)) => run(" = {twin.label()}", Style { color: :magenta, bold: true })
+  }
+
+  [label, run(" ")] + look.lamps(design.rules, design.alarms_of(fault)) + [outcome]
+}
+
+fn status(bench: Bench) {
+  if verdict.first_flaw(bench.design) is some(flaw) {
+    ui.text(wording.explain_flaw(bench.design, flaw))
+  } else {
+    ui.text("Every fault has its own alarms.", style: look.good)
+  }
+
+  if bench.refusal is some(refusal) {
+    ui.text(wording.explain_refusal(refusal), style: look.warning)
+  }
+}

@@ -24,7 +24,13 @@ pub fn show(edit bench: Bench, briefing: Str) {
 
   fault_list(bench.design, Cell.data_bit(bench.cursor.bit))
   ui.column(height: :fill, padding: (1, 0), () => status(bench))
-  look.key_bar([("←↑↓→", "move"), ("Space", "wire"), ("u", "undo"), ("c", "clear"), ("q", "quit")])
+  look.key_bar([
+    ("←↑↓→", "move"),
+    ("Space", "wire"),
+    ("u", "undo"),
+    ("c", "clear"),
+    ("Esc", "missions"),
+  ])
   handle_keys(edit bench)
 }
 

@@ -1,5 +1,8 @@
 // These tests play the game on a Session, which runs the view with no terminal.
 
+const enter = "\r"
+const escape = "\x1b"
+const up = "\x1b[A"
 const down = "\x1b[B"
 const right = "\x1b[C"
 
@@ -16,13 +19,20 @@ fn Player.press(edit self, keys: Str) -> Text {
   frame.text()
 }
 
-fn screen_after(keys: Str) -> Text {
+// A player who has just opened this mission, counting from 1.
+fn Player.at(mission: Int) -> Player {
   var player = Player.new()
+  _ = player.press(down.repeat(mission - 1) + enter)
+  player
+}
+
+fn screen_after(keys: Str, mission: Int = 1) -> Text {
+  var player = Player.at(mission)
   player.press(keys)
 }
 
 test "each toggle shows which faults are missed or look alike" {
-  var player = Player.new()
+  var player = Player.at(1)
   expect player.press("").contains("Missed: a flip of bit 1 sounds no alarm.")
 
   alike = player.press(" {right} ")
@@ -41,7 +51,8 @@ test "hjkl move the cursor, c clears and u undoes" {
 }
 
 test "a terminal that's too small says so, and keys change nothing until it grows" {
-  var player = Player.new((79, 24))
+  var player = Player.at(1)
+  player.session.resize((79, 24))
   expect player.press("1").contains("at least 80 by 24")
 
   player.session.resize((120, 40))
@@ -50,5 +61,32 @@ test "a terminal that's too small says so, and keys change nothing until it grow
 
 test "a screen of any size can be drawn" (columns: u8, rows: u8) {
   var player = Player.new((Int(columns), Int(rows)))
-  _ = player.press("1")
+  _ = player.press("")
+  _ = player.press("{enter}1")
+}
+
+test "the menu wraps around, and each mission keeps its own design" {
+  var player = Player.at(1)
+  expect player.press("12{escape}").contains("> 1  First Light")
+  expect player.press("{up}{enter}").contains("Mission 10: Graduation Flight")
+  expect player.press("").contains("Wires:  0/20")
+  expect player.press("{escape}j{enter}").contains("Wires: 2")
+}
+
+test "a wire past a limit is refused, with the reason" {
+  total = screen_after("12345678j12345", mission: 4)
+  expect total.contains("Wires: 12/12") and total.contains("You're out of wire.")
+
+  per_check = screen_after("123", mission: 7)
+  expect per_check.contains("2/2") and per_check.contains("That check can't take another wire.")
+}
+
+test "every mission's screen shows all of its faults, with nothing cut off" {
+  number = each(1..=10)
+  var player = Player.at(number)
+  screen = player.press("")
+  expect not screen.contains("…")
+  for fault in player.app.mission().rules.faults() {
+    expect screen.contains(" {fault.label().pad_end(3)} ")
+  }
 }

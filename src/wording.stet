@@ -1,6 +1,7 @@
 // Faults, alarms and flaws, in sentences for the player.
 import ./design { Alarms, Design, Refusal, is_sounding }
 import ./memory { Cell, Fault, max_checks }
+import ./rules { Rules }
 import ./verdict { Flaw }
 
 fn cell_name(cell: Cell) -> Text {
@@ -38,4 +39,16 @@ pub fn explain_flaw(design: Design, flaw: Flaw) -> Text {
 pub table explain_refusal(refusal: Refusal) -> Str {
   :out_of_wire   => "You're out of wire. Remove one before you add another."
   :check_is_full => "That check can't take another wire. Remove one from its row first."
+}
+
+// What a mission adds to single flips of the data.
+pub fn challenges(rules: Rules) -> Text {
+  var parts = List<Text>()
+  if rules.has_failing_checks { parts.push("check flips") }
+  if rules.has_double_flips { parts.push("doubles") }
+  if rules.max_wires is not none or rules.max_wires_per_check is not none {
+    parts.push("few wires")
+  }
+
+  parts.join(", ")
 }

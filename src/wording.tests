@@ -1,5 +1,3 @@
-import ./rules { Rules }
-
 test alarm_names {
   0b00000 => "no alarm"
   0b00010 => "alarm B"

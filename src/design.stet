@@ -134,3 +134,7 @@ proof fn parity_of_cell(design: Design, cell: Cell, check: Check) {
 pub proof fn parity_is_linear(design: Design, a: Word, b: Word, check: Check) {
   claim design.is_odd(check, a ^ b) == (design.is_odd(check, a) != design.is_odd(check, b))
 }
+
+pub proof fn sets_are_equal(a: Alarms, b: Alarms) {
+  claim (a == b) == every check: Check { is_sounding(a, check) == is_sounding(b, check) }
+}

@@ -1,5 +1,5 @@
 // Decides whether a design wins, and says why if it doesn't.
-import ./design { Alarms, Design, is_sounding, trips }
+import ./design { Design, sets_are_equal, trips }
 import ./memory { Check, Fault }
 
 pub type Flaw = missed(Fault) | alike(Fault, Fault)
@@ -70,8 +70,4 @@ pub fn first_flaw(design: Design) -> Flaw? {
   }
 
   none
-}
-
-proof fn sets_are_equal(a: Alarms, b: Alarms) {
-  claim (a == b) == every check: Check { is_sounding(a, check) == is_sounding(b, check) }
 }

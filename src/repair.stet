@@ -1,0 +1,64 @@
+// What the satellite does with a design: it stores a word with its check bits, and later repairs it
+// from the alarms alone.
+import ./design { Design, is_sounding, parity_is_linear, sets_are_equal }
+import ./memory { Check, Fault, Word, max_bits }
+import ./verdict { wins }
+
+// Adds the check bits that make every check even.
+pub fn store(design: Design, value: u8) -> Word {
+  claim u8.wrap(result) == value
+  claim design.alarms(result) == 0
+
+  u16(value) | (u16(design.alarms(value)) << max_bits)
+}
+
+// The fault that the satellite blames for a word's alarms. If several fit, it guesses the first.
+pub fn diagnose(design: Design, word: Word) -> Fault? {
+  alarms = design.alarms(word)
+  if alarms == 0 { return none }
+  design.rules.faults().first_where(fault => design.alarms_of(fault) == alarms)
+}
+
+pub fn repair(design: Design, word: Word) -> Word {
+  if diagnose(design, word) is some(fault) { word ^ fault.flips() } else { word }
+}
+
+// Whatever was stored, a winning design undoes every listed fault.
+pub proof fn a_winner_repairs(design: Design, value: u8, fault: Fault) {
+  require wins(design), design.rules.faults().has(fault)
+
+  claim repair(design, store(design, value) ^ fault.flips()) == store(design, value)
+
+  stored = store(design, value)
+  only_flips_sound_alarms(design, stored, fault)
+  sets_are_equal(design.alarms_of(fault), 0)
+  prove every other in design.rules.faults() {
+    other == fault or design.alarms_of(other) != design.alarms_of(fault)
+  } by {
+    sets_are_equal(design.alarms_of(other), design.alarms_of(fault))
+  }
+
+  prove diagnose(design, stored ^ fault.flips()) == fault
+}
+
+// No design, good or bad, damages a word that radiation left alone.
+pub proof fn a_sound_word_is_left_alone(design: Design, value: u8) {
+  claim repair(design, store(design, value)) == store(design, value)
+}
+
+// The alarms depend on the fault, and not on what was stored.
+proof fn only_flips_sound_alarms(design: Design, stored: Word, fault: Fault) {
+  require design.alarms(stored) == 0
+
+  claim design.alarms(stored ^ fault.flips()) == design.alarms_of(fault)
+
+  struck = design.alarms(stored ^ fault.flips())
+  prove every check: Check {
+    is_sounding(struck, check) == is_sounding(design.alarms_of(fault), check)
+  } by {
+    parity_is_linear(design, stored, fault.flips(), check)
+    prove not is_sounding(design.alarms(stored), check)
+  }
+
+  sets_are_equal(struck, design.alarms_of(fault))
+}

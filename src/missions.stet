@@ -9,6 +9,8 @@ pub data Mission {
   rules: Rules,
   // As `Design.from_picture` reads it.
   solution_picture: Text,
+  // What a launch sends through the satellite's memory.
+  message: Text,
 }
 
 // It's wired by the same calls as a player's design, so it's within the wiring limits.
@@ -30,6 +32,7 @@ pub const missions: List<Mission> = [
       + "of the bits wired to it flip. Wire checks A and B so that the alarms say which bit it was.",
     rules: Rules { bits: 3, checks: 2 },
     solution_picture: "x.x .xx",
+    message: "HELLO FROM ORBIT",
   },
   Mission {
     title: "Seven Sisters",
@@ -37,6 +40,7 @@ pub const missions: List<Mission> = [
       + "Your instructor says that this is exactly enough.",
     rules: Rules { bits: 7, checks: 3 },
     solution_picture: "x.x.x.x .xx..xx ...xxxx",
+    message: "THE PLEIADES ARE LOVELY TONIGHT",
   },
   Mission {
     title: "Who Checks the Checks?",
@@ -44,6 +48,7 @@ pub const missions: List<Mission> = [
       + "only its own alarm. Don't let the satellite blame good data for that.",
     rules: Rules { bits: 4, checks: 3, has_failing_checks: true },
     solution_picture: "xx.x x.xx .xxx",
+    message: "ALL CHECKS PRESENT AND CORRECT",
   },
   Mission {
     title: "Copper Budget",
@@ -51,6 +56,7 @@ pub const missions: List<Mission> = [
       + "Guard a whole byte with no more than 12 wires.",
     rules: Rules { bits: 8, checks: 4, max_wires: 12 },
     solution_picture: "x.x.x... .xx...x. ...xx..x .....xxx",
+    message: "TRAVELING LIGHT AND FEELING FINE",
   },
   Mission {
     title: "Shields Off",
@@ -58,6 +64,7 @@ pub const missions: List<Mission> = [
       + "You get six more wires to make up for it.",
     rules: Rules { bits: 8, checks: 4, has_failing_checks: true, max_wires: 18 },
     solution_picture: "xx.xx.x. x.xx.xx. .xxx...x ....xxxx",
+    message: "NO SHIELD, NO PROBLEM, PLEASE SEND SNACKS",
   },
   Mission {
     title: "Glancing Blow",
@@ -65,6 +72,7 @@ pub const missions: List<Mission> = [
       + "A check that watches both counts two flips, which is even, and stays quiet.",
     rules: Rules { bits: 5, checks: 4, has_double_flips: true },
     solution_picture: "x...x .x... ..x.x ...x.",
+    message: "THAT ONE ONLY GRAZED ME, HONEST",
   },
   Mission {
     title: "Two-Pin Gates",
@@ -72,6 +80,7 @@ pub const missions: List<Mission> = [
       + "just two bits. Neighbors still flip together.",
     rules: Rules { bits: 6, checks: 4, has_double_flips: true, max_wires_per_check: 2 },
     solution_picture: "x...x. .x...x ..x.x. ...x.x",
+    message: "BUILT FROM SPARE PARTS AND STILL FLYING",
   },
   Mission {
     title: "Solar Flare",
@@ -79,6 +88,7 @@ pub const missions: List<Mission> = [
       + "them. The order of the columns matters now.",
     rules: Rules { bits: 7, checks: 4, has_double_flips: true, max_wires: 12 },
     solution_picture: "x...x.x .x...x. ..x.xx. ...x.xx",
+    message: "AURORA OVER BOTH POLES, WISH YOU WERE HERE",
   },
   Mission {
     title: "Van Allen Belt",
@@ -93,6 +103,7 @@ pub const missions: List<Mission> = [
       max_wires_per_check: 3,
     },
     solution_picture: "x..x. .x..x x.x.. .x.x. ..x.x",
+    message: "THROUGH THE BELTS WITH EVERY BIT IN PLACE",
   },
   Mission {
     title: "Graduation Flight",
@@ -107,5 +118,6 @@ pub const missions: List<Mission> = [
       max_wires_per_check: 5,
     },
     solution_picture: "x.xx..x. .xx.xx.. x.x.x..x .x..x.x. ...x.x.x",
+    message: "GREETINGS TO THE SUMMER SCHOOL: YOU ALL PASS WITH HONORS",
   },
 ]

@@ -1,0 +1,58 @@
+import ./missions { Mission, missions }
+import ./rules { BitCount, Rules, Slot }
+import ./verdict
+
+test "a message is cut into words and joined again" (message: Text, bits: BitCount) {
+  flight = Flight.new(Design.new(Rules { bits, checks: 1 }), message)
+  expect flight.letters(flight.passages.size, passage => passage.stored) == message.bytes
+}
+
+test "a design that misses bit 3 lets every third word through damaged" {
+  flight = Flight.new(Design.from_picture(Rules { bits: 3, checks: 2 }, "x.. .x."), "AAA")
+
+  // Words 3 and 6 end at the 9th and the 18th bit of the message.
+  expect flight.received() == [0x41, 0xc1, 0x01]
+  expect flight.garbled_count() == 2
+}
+
+test "a letter arrives only when all of its words have" {
+  flight = Flight.new(missions[0].solution(), "HI")
+  expect flight.letters(2, passage => passage.repaired) == ""
+  expect flight.letters(3, passage => passage.repaired) == "H"
+  expect flight.letters(6, passage => passage.repaired) == "HI"
+}
+
+test "each mission's message is long enough for every fault to strike a full word" {
+  mission = missions[each(0..missions.size)]
+  expect mission.message.size * 8 >= mission.rules.faults().size * mission.rules.bits
+}
+
+fn expect_flight_agrees_with_verdict(mission: Mission, design: Design) {
+  has_survived = Flight.new(design, mission.message).received() == mission.message.bytes
+  expect has_survived == (verdict.first_flaw(design) is none)
+}
+
+test "near each known solution, the message survives exactly when the design wins" {
+  mission = missions[each(0..missions.size)]
+  expect_flight_agrees_with_verdict(mission, mission.solution())
+  for check in 0..mission.rules.checks {
+    for bit in 0..mission.rules.bits {
+      var design = mission.solution()
+      design.toggle(Slot { check, bit }) catch _ { continue }
+      expect_flight_agrees_with_verdict(mission, design)
+    }
+  }
+}
+
+test "for any wiring, the message survives exactly when the design wins" (slots: List<Slot>) {
+  for mission in missions {
+    var design = Design.new(mission.rules)
+    for slot in slots {
+      if mission.rules.has_slot(slot) {
+        design.toggle(slot) catch _ {}
+      }
+    }
+
+    expect_flight_agrees_with_verdict(mission, design)
+  }
+}

@@ -2,14 +2,20 @@
 import ./design { Design, Refusal }
 import ./memory { Bit }
 import ./rules { Rules, Slot }
+import ./verdict { wins }
 
 pub type Bench {
   pub readonly design: Design,
   pub readonly cursor: Slot,
   // Why the last toggle did nothing, until the player does something else.
   pub readonly refusal: Refusal? = none,
+  // The latest design that won this mission.
+  pub readonly winner: Design? = none,
   earlier_designs: List<Design> = [],
 }
+  // A mission counts as won only if a design has won it, under that mission's own rules.
+  claim if @winner is some(launched) { wins(launched) and launched.rules == @design.rules }
+
   claim @design.rules.has_slot(@cursor)
 
   // Undoing can't bring in another mission's limits.
@@ -63,4 +69,13 @@ pub fn Bench.clear(edit self) {
 pub fn Bench.undo(edit self) {
   @refusal = none
   if @earlier_designs.pop() is some(earlier) { @design = earlier }
+}
+
+// A design that wins is recorded, and one that doesn't takes no earlier win away.
+pub fn Bench.submit(edit self) {
+  claim @winner == if wins(@design) { some(@design) } else { old @winner }
+  claim @design == old @design
+
+  @refusal = none
+  if verdict.first_flaw(@design) is none { @winner = @design }
 }

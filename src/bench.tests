@@ -43,3 +43,15 @@ test "clearing twice is one step to undo, and undoing stops at the start" {
   bench.undo()
   expect bench == Bench.new(small)
 }
+
+test "a mission is won by submitting a winning design, and stays won" {
+  var bench = Bench.new(Rules { bits: 1, checks: 1 })
+  bench.submit()
+  bench.toggle()
+  expect bench.winner is none
+
+  bench.submit()
+  bench.clear()
+  bench.submit()
+  expect bench.winner is some(winner) and winner.wire_count() == 1
+}

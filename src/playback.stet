@@ -1,0 +1,50 @@
+// How much of a flight the player has seen, and which word is under inspection.
+import ./flight { Flight, Passage }
+import ./memory { Fault }
+import ./verdict { Flaw }
+
+// The flight has at least one word, and the first has arrived from the start.
+pub type Playback {
+  pub readonly flight: Flight,
+  pub readonly arrived: Size = 1,
+  pub readonly inspected: Size = 0,
+}
+
+pub fn Playback.new(take flight: Flight) -> Playback {
+  require flight.passages.size > 0
+
+  Playback { flight }
+}
+
+pub fn Playback.is_over(self) -> Bool { @arrived == @flight.passages.size }
+
+pub fn Playback.passage(self) -> Passage { @flight.passages[@inspected] }
+
+// Lets the next word arrive.
+pub fn Playback.advance(edit self) {
+  if @arrived + 1 >= @flight.passages.size { return @finish() }
+  @inspected = @arrived
+  @arrived += 1
+}
+
+// Lets all the words arrive. If the design has a flaw, a word that it ruined is left on view.
+pub fn Playback.finish(edit self) {
+  @arrived = @flight.passages.size
+  flaw = verdict.first_flaw(@flight.design)
+  ruined =
+    @flight.passages.find_where(passage => flaw is some(found) and passage.fault == victim(found))
+  @inspected = ruined else @arrived - 1
+}
+
+// Of two faults that look alike, the satellite blames the first, so it's the second that suffers.
+fn victim(flaw: Flaw) -> Fault {
+  match flaw {
+    :missed(fault) => fault
+    :alike(_, second) => second
+  }
+}
+
+// Looks at a later or an earlier word, and wraps around at the ends of those that have arrived.
+pub fn Playback.inspect(edit self, steps: Int) {
+  @inspected = (@inspected + steps).floor_mod(@arrived)
+}

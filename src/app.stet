@@ -1,8 +1,11 @@
 // The state of the whole game. This module knows nothing about the screen.
 import ./bench { Bench }
+import ./flight { Flight }
 import ./missions { Mission, missions }
+import ./playback { Playback }
+import ./verdict
 
-pub type Screen = menu | bench
+pub type Screen = menu | bench | flight(Playback)
 
 // There's a bench for each mission, and `current` is the position of the one that's chosen.
 pub type App {
@@ -22,4 +25,24 @@ pub fn App.bench(self) -> edit Bench { @benches[@current] }
 // Chooses a later or an earlier mission, and wraps around at the ends of the list.
 pub fn App.move_choice(edit self, steps: Int) {
   @current = (@current + steps).floor_mod(missions.size)
+}
+
+pub fn App.won_count(self) -> Size { @benches.count(bench => bench.winner is not none) }
+
+pub fn App.launch(edit self) {
+  @bench().submit()
+  @screen = :flight(Playback.new(Flight.new(@bench().design, @mission().message)))
+}
+
+// A rejected design goes back to the bench. A win leads to the next mission, or after the last one
+// to the menu.
+pub fn App.continue_after_flight(edit self) {
+  if verdict.first_flaw(@bench().design) is not none {
+    @screen = :bench
+  } else if @current + 1 < missions.size {
+    @current += 1
+    @screen = :bench
+  } else {
+    @screen = :menu
+  }
 }

@@ -27,6 +27,7 @@ pub fn show(edit bench: Bench, briefing: Str) {
   look.key_bar([
     ("←↑↓→", "move"),
     ("Space", "wire"),
+    ("Enter", "launch"),
     ("u", "undo"),
     ("c", "clear"),
     ("Esc", "missions"),
@@ -118,7 +119,7 @@ fn status(bench: Bench) {
   if verdict.first_flaw(bench.design) is some(flaw) {
     ui.text(wording.explain_flaw(bench.design, flaw))
   } else {
-    ui.text("Every fault has its own alarms.", style: look.good)
+    ui.text("Every fault has its own alarms. Press Enter to launch.", style: look.good)
   }
 
   if bench.refusal is some(refusal) {

@@ -9,6 +9,7 @@ pub const plain = Style {}
 pub const faint = Style { dim: true }
 pub const strong = Style { bold: true }
 pub const accent = Style { color: :cyan, bold: true }
+pub const solar_panel = Style { color: :blue }
 pub const good = Style { color: :green }
 pub const bad = Style { color: :red, bold: true }
 pub const warning = Style { color: :yellow, bold: true }

@@ -2,18 +2,20 @@
 import extra/term_ui as ui
 import extra/tui { Style }
 import ./app { App }
-import ./look { line, run }
+import ./look { line, run, solar_panel }
 import ./missions { missions }
 import ./wording
 
-const solar_panel = Style { color: :blue }
-
 pub fn show(edit app: App) {
   banner()
-  ui.panel("Missions", padding: (1, 0), () => {
-    ui.label("     {"".pad_end(24)}Bits Checks  Complications", style: look.faint)
+  ui.panel("Missions: {app.won_count()} of {missions.size} won", padding: (1, 0), () => {
+    ui.label("{"".pad_end(31)}Bits Checks  Complications", style: look.faint)
     for position in 0..missions.size { mission_row(app, position) }
   })
+
+  if app.won_count() == missions.size {
+    ui.label("★ Every message came home. You've graduated! ★", style: look.warning, align: :center)
+  }
 
   ui.spacer()
   look.key_bar([("↑↓", "choose"), ("Enter", "start"), ("q", "quit")])
@@ -55,10 +57,11 @@ fn mission_row(app: App, position: Size) {
   mission = missions[position]
   is_chosen = position == app.current
   pointer = if is_chosen { ">" } else { " " }
+  star = if app.benches[position].winner is none { " " } else { "★" }
   number = "{position + 1}".pad_start(2)
   size = " {mission.rules.bits}     {mission.rules.checks}     "
   ui.label(
-    "{pointer}{number}  {mission.title.pad_end(24)}{size}{wording.challenges(mission.rules)}",
+    "{pointer}{number} {star}  {mission.title.pad_end(24)}{size}{wording.challenges(mission.rules)}",
     style: Style { reverse: is_chosen },
   )
 }

@@ -2,6 +2,7 @@
 import extra/term_ui as ui
 import ./app { App }
 import ./bench_view
+import ./flight_view
 import ./look
 import ./menu_view
 
@@ -28,14 +29,36 @@ fn show_screen(edit app: App) {
   match app.screen {
     :menu => menu_view.show(edit app)
     :bench => show_bench(edit app)
+    :flight(_) => show_flight(edit app)
   }
 
   if ui.is_pressed(:char('q')) { ui.quit() }
 }
 
+fn mission_title(app: App) {
+  // During a flight, the star would give the ending away.
+  is_starred = app.bench().winner is not none and app.screen is :bench
+  look.title_bar(
+    "Mission {app.current + 1}: {app.mission().title}",
+    if is_starred { "★ won" } else { "" },
+  )
+}
+
 fn show_bench(edit app: App) {
-  mission = app.mission()
-  look.title_bar("Mission {app.current + 1}: {mission.title}")
-  bench_view.show(edit app.bench(), mission.briefing)
+  mission_title(app)
+  briefing = app.mission().briefing
+  bench_view.show(edit app.bench(), briefing)
+  if ui.is_pressed(:enter) { app.launch() }
   if ui.is_pressed(:escape) { app.screen = :menu }
+}
+
+fn show_flight(edit app: App) {
+  mission_title(app)
+  :flight(playback) = edit app.screen else return
+  flight_view.show(edit playback)
+  if ui.is_pressed(:enter) {
+    if playback.is_over() { app.continue_after_flight() } else { playback.finish() }
+  }
+
+  if ui.is_pressed(:escape) { app.screen = :bench }
 }

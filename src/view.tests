@@ -67,7 +67,7 @@ test "a screen of any size can be drawn" (columns: u8, rows: u8) {
 
 test "the menu wraps around, and each mission keeps its own design" {
   var player = Player.at(1)
-  expect player.press("12{escape}").contains("> 1  First Light")
+  expect player.press("12{escape}").contains("> 1    First Light")
   expect player.press("{up}{enter}").contains("Mission 10: Graduation Flight")
   expect player.press("").contains("Wires:  0/20")
   expect player.press("{escape}j{enter}").contains("Wires: 2")
@@ -89,4 +89,61 @@ test "every mission's screen shows all of its faults, with nothing cut off" {
   for fault in player.app.mission().rules.faults() {
     expect screen.contains(" {fault.label().pad_end(3)} ")
   }
+}
+
+// The keys that wire a picture such as "x.x .xx", starting from the top row.
+fn keys_for(picture: Str) -> Text {
+  var keys = ""
+  for row in picture.words() {
+    for bit, mark in row.bytes {
+      if mark == 'x' { keys.add("{bit + 1}") }
+    }
+
+    keys.add(down)
+  }
+
+  keys
+}
+
+test "a flight plays by itself, and a winning design's message survives" {
+  var player = Player.at(1)
+  start = player.press(keys_for("x.x .xx") + enter)
+  expect start.contains("Word 1 of 43") and not start.contains("WON")
+
+  for _ in 0..50 {
+    player.session.advance(100ms)
+    _ = player.press("")
+  }
+
+  end = player.press("")
+  expect end.contains("Received  HELLO FROM ORBIT") and end.contains("MISSION WON")
+  expect player.press(escape).contains("★ won")
+}
+
+test "a rejection shows the garbled message, the flaw, and a word that it ruined" {
+  var player = Player.at(1)
+  alike = player.press(keys_for("x.x .x.") + enter + enter)
+  expect alike.contains("DESIGN REJECTED") and not alike.contains("Received  HELLO FROM ORBIT")
+  expect alike.contains("Alike: a flip of bit 1 and a flip of bit 3 both sound alarm A.")
+  expect alike.contains("fault 3 sounds alarm A") and alike.contains("fault 1 is blamed by mistake")
+  expect player.press("h").contains("fault 2 is blamed, and undone")
+
+  missed = player.press("{enter}3{enter}{enter}")
+  expect missed.contains("Mission 1:")
+    and missed.contains("Missed: a flip of bit 3 sounds no alarm.")
+  expect missed.contains("nothing is noticed") and player.app.won_count() == 0
+}
+
+test "the whole game can be won from the keyboard" {
+  var player = Player.at(1)
+  for _ in 0..10 {
+    mission = copy player.app.mission()
+    screen = player.press(keys_for(mission.solution_picture) + enter + enter)
+    expect screen.contains("Received  {mission.message}") and screen.contains("MISSION WON")
+    expect not screen.contains("…")
+    _ = player.press(enter)
+  }
+
+  menu = player.press("")
+  expect menu.contains("10 of 10 won") and menu.contains("You've graduated!")
 }

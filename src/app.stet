@@ -7,11 +7,18 @@ import ./verdict
 
 pub type Screen = menu | bench | flight(Playback)
 
+pub table Dialog | title: Str             | width: Size {
+  help           | "How to play"          | 72
+  tip            | "Your instructor says" | 56
+  solution       | "One solution"         | 42
+}
+
 // There's a bench for each mission, and `current` is the position of the one that's chosen.
 pub type App {
   pub readonly benches: List<Bench>,
   pub readonly current: Size = 0,
   pub screen: Screen = :menu,
+  pub dialog: Dialog? = none,
 }
 
 pub fn App.new() -> App {

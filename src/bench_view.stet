@@ -30,7 +30,9 @@ pub fn show(edit bench: Bench, briefing: Str) {
     ("Enter", "launch"),
     ("u", "undo"),
     ("c", "clear"),
-    ("Esc", "missions"),
+    ("t", "tip"),
+    ("?", "help"),
+    ("Esc", "menu"),
   ])
   handle_keys(edit bench)
 }

@@ -18,7 +18,7 @@ pub fn show(edit app: App) {
   }
 
   ui.spacer()
-  look.key_bar([("↑↓", "choose"), ("Enter", "start"), ("q", "quit")])
+  look.key_bar([("↑↓", "choose"), ("Enter", "start"), ("?", "how to play"), ("q", "quit")])
   if ui.is_pressed(:up) or ui.is_pressed(:char('k')) { app.move_choice(-1) }
   if ui.is_pressed(:down) or ui.is_pressed(:char('j')) { app.move_choice(1) }
   if ui.is_pressed(:enter) or ui.is_pressed(:char(' ')) { app.screen = :bench }

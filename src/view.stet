@@ -2,6 +2,7 @@
 import extra/term_ui as ui
 import ./app { App }
 import ./bench_view
+import ./dialogs
 import ./flight_view
 import ./look
 import ./menu_view
@@ -33,6 +34,8 @@ fn show_screen(edit app: App) {
   }
 
   if ui.is_pressed(:char('q')) { ui.quit() }
+  if ui.is_pressed(:char('?')) { app.dialog = :help }
+  if app.dialog is some(dialog) { dialogs.show(edit app, dialog) }
 }
 
 fn mission_title(app: App) {
@@ -49,6 +52,7 @@ fn show_bench(edit app: App) {
   briefing = app.mission().briefing
   bench_view.show(edit app.bench(), briefing)
   if ui.is_pressed(:enter) { app.launch() }
+  if ui.is_pressed(:char('t')) { app.dialog = :tip }
   if ui.is_pressed(:escape) { app.screen = :menu }
 }
 

@@ -147,3 +147,24 @@ test "the whole game can be won from the keyboard" {
   menu = player.press("")
   expect menu.contains("10 of 10 won") and menu.contains("You've graduated!")
 }
+
+test "help fits on the screen, and takes the keys until it's closed" {
+  var player = Player.at(1)
+  help = player.press("?12")
+  expect help.contains("How to play") and help.contains("Esc close") and not help.contains("…")
+
+  closed = player.press(escape)
+  expect closed.contains("Wires: 0") and not closed.contains("How to play")
+}
+
+test "a tip leads to the known solution, which leaves the player's design alone" {
+  var player = Player.at(each(1..=10))
+  expect player.press("1t").contains("Your instructor says")
+
+  screen = player.press("s")
+  for row in player.app.mission().solution_picture.words() {
+    expect screen.contains(row.replace("x", " ● ").replace(".", " · "))
+  }
+
+  expect player.app.bench().design.wire_count() == 1 and player.app.won_count() == 0
+}

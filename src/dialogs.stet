@@ -1,0 +1,44 @@
+// The boxes that open over a screen.
+import extra/term_ui as ui
+import ./app { App, Dialog }
+import ./bench_view
+import ./look
+
+const how_to_play = [
+  "Each row of the table is a check, and each column is a bit of data. A wire (●) makes a check "
+    + "watch a bit. The check's alarm sounds when an odd number of the bits it watches have flipped.",
+  "Below the table is every fault that the mission can suffer. 3 is a flip of bit 3, 3+4 flips two "
+    + "neighbors, and B is a flip of the bit that check B keeps for itself.",
+  "Beside each fault are its alarms, so A·C means that A and C sound. \"missed\" means that none do, "
+    + "and \"= 2\" that fault 2 sounds the same ones. Make every fault \"ok\", and launch.",
+  "Move with the arrows or h j k l. Space toggles a wire, and 1 to 8 toggle that bit in the "
+    + "cursor's row. q quits.",
+]
+
+pub fn show(edit app: App, dialog: Dialog) {
+  ui.dialog(dialog.name, dialog.title, width: :fixed(dialog.width), () => {
+    ui.column(gap: 1, padding: (1, 0), () => match dialog {
+      :help => help()
+      :tip => tip(edit app)
+      :solution => solution(app)
+    })
+
+    if ui.is_pressed(:escape) or ui.is_pressed(:enter) { app.dialog = none }
+  })
+}
+
+fn help() {
+  for paragraph in how_to_play { ui.text(paragraph) }
+  look.key_bar([("Esc", "close")])
+}
+
+fn tip(edit app: App) {
+  ui.text(app.mission().tip)
+  look.key_bar([("s", "show a solution"), ("Esc", "close")])
+  if ui.is_pressed(:char('s')) { app.dialog = :solution }
+}
+
+fn solution(app: App) {
+  ui.column(() => bench_view.wiring_table(app.mission().solution(), none))
+  look.key_bar([("Esc", "close")])
+}

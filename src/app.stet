@@ -7,10 +7,11 @@ import ./verdict
 
 pub type Screen = menu | bench | flight(Playback)
 
-pub table Dialog | title: Str             | width: Size {
-  help           | "How to play"          | 72
-  tip            | "Your instructor says" | 56
-  solution       | "One solution"         | 42
+pub table Dialog | title: Str                 | width: Size {
+  help           | "How to play"              | 72
+  tip            | "Your instructor says"     | 56
+  solution       | "One solution"             | 42
+  quit           | "Leave the summer school?" | 50
 }
 
 // There's a bench for each mission, and `current` is the position of the one that's chosen.
@@ -35,6 +36,11 @@ pub fn App.move_choice(edit self, steps: Int) {
 }
 
 pub fn App.won_count(self) -> Size { @benches.count(bench => bench.winner is not none) }
+
+// Nothing is saved, so this is what quitting would lose.
+pub fn App.has_work(self) -> Bool {
+  @won_count() > 0 or @benches.any(bench => bench.design.wire_count() > 0)
+}
 
 pub fn App.launch(edit self) {
   @bench().submit()

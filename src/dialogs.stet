@@ -21,10 +21,23 @@ pub fn show(edit app: App, dialog: Dialog) {
       :help => help()
       :tip => tip(edit app)
       :solution => solution(app)
+      :quit => confirm_quit()
     })
 
     if ui.is_pressed(:escape) or ui.is_pressed(:enter) { app.dialog = none }
+    if ui.is_pressed(:char('q')) { request_quit(edit app) }
   })
+}
+
+// Quits at once, unless that would lose the player's work.
+pub fn request_quit(edit app: App) {
+  if app.has_work() { app.dialog = :quit } else { ui.quit() }
+}
+
+fn confirm_quit() {
+  ui.text("Your designs and wins aren't saved.")
+  look.key_bar([("y", "quit"), ("Esc", "stay")])
+  if ui.is_pressed(:char('y')) { ui.quit() }
 }
 
 fn help() {

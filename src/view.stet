@@ -19,11 +19,13 @@ pub fn show(edit app: App) {
       ui.column(width: :fixed(width), height: :fixed(height), () => show_screen(edit app))
     })
   })
+
+  if ui.is_pressed(:char('q')) { dialogs.request_quit(edit app) }
+  if app.dialog is some(dialog) { dialogs.show(edit app, dialog) }
 }
 
 fn ask_for_room() {
   ui.text("Please make the terminal at least {width} by {height}, or press q to quit.")
-  if ui.is_pressed(:char('q')) { ui.quit() }
 }
 
 fn show_screen(edit app: App) {
@@ -33,9 +35,7 @@ fn show_screen(edit app: App) {
     :flight(_) => show_flight(edit app)
   }
 
-  if ui.is_pressed(:char('q')) { ui.quit() }
   if ui.is_pressed(:char('?')) { app.dialog = :help }
-  if app.dialog is some(dialog) { dialogs.show(edit app, dialog) }
 }
 
 fn mission_title(app: App) {

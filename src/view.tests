@@ -1,5 +1,7 @@
 // These tests play the game on a Session, which runs the view with no terminal.
 
+import ./verdict
+
 const enter = "\r"
 const escape = "\x1b"
 const up = "\x1b[A"
@@ -167,4 +169,51 @@ test "a tip leads to the known solution, which leaves the player's design alone"
   }
 
   expect player.app.bench().design.wire_count() == 1 and player.app.won_count() == 0
+}
+
+fn quits_after(keys: Str) -> Bool {
+  var player = Player.at(1)
+  _ = player.press(keys)
+  player.session.has_quit()
+}
+
+test quits_after {
+  "q"             => true
+  "?q"            => true
+  "1q"            => false
+  "1qq"           => false
+  "1qy"           => true
+  "1q\x1by"       => false
+  "13j23\r\x1bcq" => false
+}
+
+test "q works in a terminal that's too small" {
+  var player = Player.at(1)
+  _ = player.press("1")
+  player.session.resize((40, 10))
+  expect player.press("q").contains("Leave the summer school?")
+
+  _ = player.press("y")
+  expect player.session.has_quit()
+}
+
+type Choices = List<u8> where it.size <= 60
+
+test "no keys win a mission without a winning design, or pass a wiring limit" (
+  first: u8,
+  choices: Choices,
+) {
+  var player = Player.at(1 + first % 10)
+  for choice in choices {
+    events = player.session.active_events()
+    player.session.send_event(events[choice % events.size])
+    player.session.advance(100ms)
+    expect not player.press("").contains("…")
+    if player.session.has_quit() { return }
+
+    bench = player.app.bench()
+    expect bench.design.rules == player.app.mission().rules
+    if bench.design.rules.max_wires is some(limit) { expect bench.design.wire_count() <= limit }
+    if bench.winner is some(winner) { expect verdict.first_flaw(winner) is none }
+  }
 }

@@ -1,6 +1,4 @@
-// Types into the built program, PROGRAM, on a terminal of its own, and checks what it draws.
-//
-// Keep this to starting, a key or two and quitting. Test whole screens with a ui.Session.
+// Plays the first mission in the built program, PROGRAM, on a terminal of its own.
 import exec
 import net
 import settings
@@ -25,16 +23,25 @@ fn main() {
     input_permit: exec.any_input(),
   }
 
-  // To pass arguments, write "{program} ARG" in place of `program`.
   :started(child) = exec.start(program, options) else panic("it didn't start")
   terminal = Exec.stream(child, :input) else panic("it has no terminal")
   var screen = tui.Pane.new(80, 24, 0)
   wait_for(terminal, edit screen, "First Light")
   terminal.add("\r".bytes)
   wait_for(terminal, edit screen, "Wires: 0")
-  terminal.add(" ".bytes)
-  wait_for(terminal, edit screen, "Wires: 1")
-  terminal.add("q".bytes)
+
+  // A design that misses bit 3 is rejected, once its flight has played in real time.
+  terminal.add("1j2\r".bytes)
+  wait_for(terminal, edit screen, "DESIGN REJECTED")
+  wait_for(terminal, edit screen, "Missed: a flip of bit 3 sounds no alarm.")
+
+  // Wiring bit 3 to both checks wins.
+  terminal.add("\r3k3\r\r".bytes)
+  wait_for(terminal, edit screen, "MISSION WON")
+  wait_for(terminal, edit screen, "Received  HELLO FROM ORBIT")
+  terminal.add("\r".bytes)
+  wait_for(terminal, edit screen, "Mission 2: Seven Sisters")
+  terminal.add("qy".bytes)
 
   // Read to the end, since it can't end while the terminal's buffer is full.
   while tasks.limit_waits(10s, () => terminal.next()) is not none {}

@@ -119,11 +119,7 @@ proof fn parity_of_fault(design: Design, fault: Fault, check: Check) {
 
   match fault {
     :single(cell) => parity_of_cell(design, cell, check)
-    :double(first, second) => {
-      parity_of_cell(design, first, check)
-      parity_of_cell(design, second, check)
-      parity_is_linear(design, first.mask(), second.mask(), check)
-    }
+    :double(first, second) => parity_is_linear(design, first.mask(), second.mask(), check)
   }
 }
 

@@ -31,11 +31,8 @@ pub proof fn a_winner_repairs(design: Design, value: u8, fault: Fault) {
 
   stored = store(design, value)
   only_flips_sound_alarms(design, stored, fault)
-  sets_are_equal(design.alarms_of(fault), 0)
   prove every other in design.rules.faults() {
     other == fault or design.alarms_of(other) != design.alarms_of(fault)
-  } by {
-    sets_are_equal(design.alarms_of(other), design.alarms_of(fault))
   }
 
   prove diagnose(design, stored ^ fault.flips()) == fault
@@ -57,7 +54,6 @@ proof fn only_flips_sound_alarms(design: Design, stored: Word, fault: Fault) {
     is_sounding(struck, check) == is_sounding(design.alarms_of(fault), check)
   } by {
     parity_is_linear(design, stored, fault.flips(), check)
-    prove not is_sounding(design.alarms(stored), check)
   }
 
   sets_are_equal(struck, design.alarms_of(fault))

@@ -1,5 +1,5 @@
 // Decides whether a design wins, and says why if it doesn't.
-import ./design { Design, sets_are_equal, trips }
+import ./design { Design, trips }
 import ./memory { Check, Fault }
 
 pub type Flaw = missed(Fault) | alike(Fault, Fault)
@@ -38,14 +38,12 @@ pub spec fn is_real(design: Design, flaw: Flaw) -> Bool {
 fn is_missed(design: Design, fault: Fault) -> Bool {
   claim result == not is_noticed(design, fault)
 
-  proof sets_are_equal(design.alarms_of(fault), 0)
   design.alarms_of(fault) == 0
 }
 
 fn look_alike(design: Design, first: Fault, second: Fault) -> Bool {
   claim result == not are_told_apart(design, first, second)
 
-  proof sets_are_equal(design.alarms_of(first), design.alarms_of(second))
   design.alarms_of(first) == design.alarms_of(second)
 }
 

@@ -201,9 +201,16 @@ type Choices = List<u8> where it.size <= 60
 
 test "no keys win a mission without a winning design, or pass a wiring limit" (
   first: u8,
+  starts_solved: Bool,
   choices: Choices,
 ) {
   var player = Player.at(1 + first % 10)
+
+  // Random keys would hardly ever reach a winning design by themselves.
+  if starts_solved {
+    _ = player.press(keys_for(player.app.mission().solution_picture))
+  }
+
   for choice in choices {
     events = player.session.active_events()
     player.session.send_event(events[choice % events.size])

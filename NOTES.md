@@ -12,3 +12,13 @@
 4. My design never has more wires than the mission allows, and a wire that fits is never refused.
 5. Every mission can be won within its wiring limit.
 6. A winning design repairs every listed fault, so my message survives. A rejected design garbles it.
+
+## Other rules
+- The check bits lie right after the data bits in memory. So in a mission with both failing check bits and double flips, the last data bit can flip with check bit A, and A with B.
+- A wiring limit counts wires in the whole table, or on one check. A check's own check bit takes no wire.
+- A mission is won by launching, and stays won whatever is done to its table afterward. Looking at the solution costs nothing.
+- Any design can be launched, in any mission. Every word of the message is struck, by the listed faults in turn, so luck plays no part.
+- When two faults look alike, the satellite blames the one that's listed first. When no listed fault fits the alarms, it changes nothing.
+- A rejection shows the flaw of the first listed fault that has one, and a word that this flaw ruined.
+- Each mission keeps its table and its undo steps until the program ends. `q` asks first if any table has a wire or any mission is won, and Ctrl-C doesn't ask.
+- In a terminal that's too small, the game asks for more room, and keys don't change the table.

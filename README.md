@@ -21,6 +21,20 @@ Each row of the table is a check, and each column is a bit. A check sounds its a
 
 To win the first mission, press Enter, `1`, `3`, `j`, `2`, `3` and Enter.
 
+## The missions
+| Mission | Bits | Checks | Failing check bits | Double flips | Wires in all | Wires on a check |
+|-|-|-|-|-|-|-|
+| 1. First Light | 3 | 2 | | | | |
+| 2. Seven Sisters | 7 | 3 | | | | |
+| 3. Who Checks the Checks? | 4 | 3 | yes | | | |
+| 4. Copper Budget | 8 | 4 | | | 12 | |
+| 5. Shields Off | 8 | 4 | yes | | 18 | |
+| 6. Glancing Blow | 5 | 4 | | yes | | |
+| 7. Two-Pin Gates | 6 | 4 | | yes | | 2 |
+| 8. Solar Flare | 7 | 4 | | yes | 12 | |
+| 9. Van Allen Belt | 5 | 5 | yes | yes | 12 | 3 |
+| 10. Graduation Flight | 8 | 5 | yes | yes | 20 | 5 |
+
 ## What's proved
 - For any flip of one bit or two, a check sounds its alarm exactly when it watches an odd number of them.
 - A design is judged a winner when, and only when, every listed fault has its own distinct, nonempty set of alarms. No other design is recorded as a win.

@@ -15,3 +15,31 @@ test "no mission is won by an empty table" {
 test "the missions list as many faults as their briefings imply" {
   expect missions.map(mission => mission.rules.faults().size) == [3, 7, 7, 8, 12, 9, 11, 13, 19, 25]
 }
+
+// A mission's bits, checks, failing check bits, double flips, wires in all and wires on a check.
+fn terms(mission_number: Int) -> (Int, Int, Bool, Bool, Size?, Size?) {
+  rules = missions[mission_number - 1].rules
+  (
+    rules.bits,
+    rules.checks,
+    rules.has_failing_checks,
+    rules.has_double_flips,
+    rules.max_wires,
+    rules.max_wires_per_check,
+  )
+}
+
+// Every other check takes a mission's terms as given, so only this notices when one changes. It's
+// the table in README.md, and the briefings and tips quote its numbers.
+test terms {
+  1  => (3, 2, false, false, none, none)
+  2  => (7, 3, false, false, none, none)
+  3  => (4, 3, true, false, none, none)
+  4  => (8, 4, false, false, 12, none)
+  5  => (8, 4, true, false, 18, none)
+  6  => (5, 4, false, true, none, none)
+  7  => (6, 4, false, true, none, 2)
+  8  => (7, 4, false, true, 12, none)
+  9  => (5, 5, true, true, 12, 3)
+  10 => (8, 5, true, true, 20, 5)
+}

@@ -83,6 +83,27 @@ test "a wire past a limit is refused, with the reason" {
   expect per_check.contains("2/2") and per_check.contains("That check can't take another wire.")
 }
 
+// How many wires each check has once the player has tried every cell, a row at a time.
+fn wires_in_a_full_table(mission: Int) -> List<Int> {
+  var player = Player.at(mission)
+  checks = player.app.mission().rules.checks
+  screen = player.press("12345678j".repeat(checks))
+  screen.lines()[3..3 + checks].map(row => row.count("●"))
+}
+
+test wires_in_a_full_table {
+  1  => [3, 3]
+  2  => [7, 7, 7]
+  3  => [4, 4, 4]
+  4  => [8, 4, 0, 0]
+  5  => [8, 8, 2, 0]
+  6  => [5, 5, 5, 5]
+  7  => [2, 2, 2, 2]
+  8  => [7, 5, 0, 0]
+  9  => [3, 3, 3, 3, 0]
+  10 => [5, 5, 5, 5, 0]
+}
+
 test "every mission's screen shows all of its faults, with nothing cut off" {
   number = each(1..=10)
   var player = Player.at(number)

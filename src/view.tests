@@ -1,32 +1,6 @@
 // These tests play the game on a Session, which runs the view with no terminal.
-
+import ./player { Player, down, enter, escape, keys_for, right, up }
 import ./verdict
-
-const enter = "\r"
-const escape = "\x1b"
-const up = "\x1b[A"
-const down = "\x1b[B"
-const right = "\x1b[C"
-
-type Player { app: App, session: ui.Session }
-
-fn Player.new(size: (Int, Int) = (80, 24)) -> Player {
-  Player { app: App.new(), session: ui.Session.new(size) }
-}
-
-// Returns the text on the screen after these keys.
-fn Player.press(edit self, keys: Str) -> Text {
-  @session.send_keys(keys, uses_alt: false)
-  frame = @session.render((edit provider) => with ui.View = edit provider { show(edit @app) })
-  frame.text()
-}
-
-// A player who has just opened this mission, counting from 1.
-fn Player.at(mission: Int) -> Player {
-  var player = Player.new()
-  _ = player.press(down.repeat(mission - 1) + enter)
-  player
-}
 
 fn screen_after(keys: Str, mission: Int = 1) -> Text {
   var player = Player.at(mission)
@@ -112,20 +86,6 @@ test "every mission's screen shows all of its faults, with nothing cut off" {
   for fault in player.app.mission().rules.faults() {
     expect screen.contains(" {fault.label().pad_end(3)} ")
   }
-}
-
-// The keys that wire a picture such as "x.x .xx", starting from the top row.
-fn keys_for(picture: Str) -> Text {
-  var keys = ""
-  for row in picture.words() {
-    for bit, mark in row.bytes {
-      if mark == 'x' { keys.add("{bit + 1}") }
-    }
-
-    keys.add(down)
-  }
-
-  keys
 }
 
 test "a flight plays by itself, and a winning design's message survives" {

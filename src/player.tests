@@ -1,0 +1,44 @@
+// Plays the game on a Session, which runs the view with no terminal.
+import extra/term_ui as ui
+import ./app { App }
+import ./view
+
+pub const enter = "\r"
+pub const escape = "\x1b"
+pub const up = "\x1b[A"
+pub const down = "\x1b[B"
+pub const right = "\x1b[C"
+
+pub data Player { app: App, session: ui.Session }
+
+pub fn Player.new(size: (Int, Int) = (80, 24)) -> Player {
+  Player { app: App.new(), session: ui.Session.new(size) }
+}
+
+// Returns the text on the screen after these keys.
+pub fn Player.press(edit self, keys: Str) -> Text {
+  @session.send_keys(keys, uses_alt: false)
+  frame = @session.render((edit provider) => with ui.View = edit provider { view.show(edit @app) })
+  frame.text()
+}
+
+// A player who has just opened this mission, counting from 1.
+pub fn Player.at(mission: Int) -> Player {
+  var player = Player.new()
+  _ = player.press(down.repeat(mission - 1) + enter)
+  player
+}
+
+// The keys that wire a picture such as "x.x .xx", starting from the top row.
+pub fn keys_for(picture: Str) -> Text {
+  var keys = ""
+  for row in picture.words() {
+    for bit, mark in row.bytes {
+      if mark == 'x' { keys.add("{bit + 1}") }
+    }
+
+    keys.add(down)
+  }
+
+  keys
+}

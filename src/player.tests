@@ -37,8 +37,16 @@ pub fn keys_for(picture: Str) -> Text {
       if mark == 'x' { keys.add("{bit + 1}") }
     }
 
-    keys.add(down)
+    keys.add("j")
   }
 
   keys
 }
+
+// A screen's rows, without their borders or padding.
+pub fn rows_of(screen: Str) -> List<Text> {
+  screen.lines().map(row => row.replace("│", " ").words().list().join(" "))
+}
+
+// A paragraph that may be wrapped over these rows.
+pub fn unwrapped(rows: [Text]) -> Text { rows.filter(row => not row.is_empty()).join(" ") }

@@ -1,0 +1,82 @@
+// A slow, plain version of the puzzle, for tests to compare the screens with. It's written from
+// SPEC.md and NOTES.md, and calls none of the game's code, so that no slip can be in both.
+import ./rules { Rules }
+
+// Cells go by the names that the player sees, and a fault is the cells that it flips.
+pub type Fault = List<Text>
+
+// A wire joins a check, such as "A", to a data bit, such as "1".
+pub data Model { rules: Rules, wires: Set<(Text, Text)> = Set() }
+
+const bit_names: List<Text> = ["1", "2", "3", "4", "5", "6", "7", "8"]
+const check_names: List<Text> = ["A", "B", "C", "D", "E"]
+
+pub fn Model.bits(self) -> List<Text> { copy bit_names[..@rules.bits] }
+
+pub fn Model.checks(self) -> List<Text> { copy check_names[..@rules.checks] }
+
+pub fn Model.has_wire(self, check: Text, bit: Text) -> Bool { @wires.has((check, bit)) }
+
+pub fn Model.wires_on(self, check: Text) -> Int { @bits().count(bit => @has_wire(check, bit)) }
+
+// Does nothing if a new wire wouldn't fit.
+pub fn Model.toggle(edit self, check: Text, bit: Text) {
+  if @has_wire(check, bit) {
+    _ = @wires.swap_remove((check, bit))
+    return
+  }
+
+  if @rules.max_wires is some(limit) and @wires.size >= limit { return }
+  if @rules.max_wires_per_check is some(limit) and @wires_on(check) >= limit { return }
+  _ = @wires.add((check, bit))
+}
+
+pub fn Model.faults(self) -> List<Fault> {
+  cells = if @rules.has_failing_checks { @bits() + @checks() } else { @bits() }
+  var faults = List<Fault>()
+  for cell in cells { faults.push([cell]) }
+  if @rules.has_double_flips {
+    for at in 0..cells.size - 1 { faults.push([cells[at], cells[at + 1]]) }
+  }
+
+  faults
+}
+
+// The checks that watch an odd number of these cells.
+pub fn Model.alarms(self, cells: [Text]) -> List<Text> {
+  @checks().filter(check => cells.count(cell => cell == check or @has_wire(check, cell)) % 2 == 1)
+}
+
+// The first other fault that sounds the same alarms.
+pub fn Model.twin(self, fault: Fault) -> Fault? {
+  @faults().first_where(other => other != fault and @alarms(other) == @alarms(fault))
+}
+
+pub fn Model.is_identified(self, fault: Fault) -> Bool {
+  not @alarms(fault).is_empty() and @twin(fault) is none
+}
+
+// The sentence about the first fault that isn't identified, or none if the design wins.
+pub fn Model.complaint(self) -> Text? {
+  faults = @faults()
+  fault = try faults.first_where(listed => not @is_identified(listed))
+  if @alarms(fault).is_empty() { return "Missed: {describe(fault)} sounds no alarm." }
+  twin = @twin(fault) else panic("a fault with alarms of its own is identified")
+  "Alike: {describe(fault)} and {describe(twin)} both sound {in_words(@alarms(fault))}."
+}
+
+fn describe(fault: Fault) -> Text {
+  match fault {
+    [cell] if check_names.has(cell) => "a flip of check bit {cell}"
+    [cell] => "a flip of bit {cell}"
+    else => "the double flip {fault.join("+")}"
+  }
+}
+
+pub fn in_words(alarms: [Text]) -> Text {
+  match alarms.size {
+    0 => "no alarm"
+    1 => "alarm {alarms[0]}"
+    else => "alarms {alarms[..alarms.size - 1].join(", ")} and {alarms[alarms.size - 1]}"
+  }
+}

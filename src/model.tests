@@ -80,3 +80,52 @@ pub fn in_words(alarms: [Text]) -> Text {
     else => "alarms {alarms[..alarms.size - 1].join(", ")} and {alarms[alarms.size - 1]}"
   }
 }
+
+// What happened to one word. Each stage of it is the cells that are set.
+pub data Trip {
+  stored: List<Text>,
+  fault: Fault,
+  struck: List<Text>,
+  blamed: Fault?,
+  repaired: List<Text>,
+}
+
+fn flipped(cells: [Text], fault: Fault) -> List<Text> {
+  cells.filter(cell => not fault.has(cell)) + fault.filter(cell => not cells.has(cell))
+}
+
+pub fn Model.send(self, message: Str) -> List<Trip> {
+  digits = message.bytes.map(letter => Int(letter).to_radix(2, 8)).join("")
+  faults = @faults()
+  var trips = List<Trip>()
+  for word in digits.bytes.chunks(@rules.bits) {
+    var stored = List<Text>()
+    for at, digit in word {
+      if digit == '1' { stored.push(bit_names[at]) }
+    }
+
+    stored.append(@alarms(stored))
+    fault = faults[trips.size % faults.size]
+    struck = flipped(stored, fault)
+    alarms = @alarms(struck)
+    blamed = faults.first_where(listed => not alarms.is_empty() and @alarms(listed) == alarms)
+    trips.push(Trip { stored, fault, struck, blamed, repaired: flipped(struck, blamed else []) })
+  }
+
+  trips
+}
+
+// The whole letters in these words.
+pub fn Model.letters(self, words: [List<Text>]) -> List<u8> {
+  var letters = List<u8>(), digits = ""
+  for word in words {
+    for bit in @bits() {
+      digits.add(if word.has(bit) { "1" } else { "0" })
+      if digits.size < 8 { continue }
+      letters.push(u8(digits.parse_digits(2) else panic("they're binary digits")))
+      digits.clear()
+    }
+  }
+
+  letters
+}

@@ -1,0 +1,182 @@
+// These tests compare all that the flight's screen says with the plain model.
+import ./missions { missions }
+import ./model { Model, Trip, in_words }
+import ./player { Player, enter, keys_for, right, rows_of, unwrapped }
+
+// A launch, in the game and in the model.
+type Launch { player: Player, model: Model, message: Text, trips: List<Trip> }
+
+// Toggles the cells that each picture marks, and launches the result.
+fn Launch.new(mission_number: Int, pictures: [Text]) -> Launch {
+  mission = missions[mission_number - 1]
+  var player = Player.at(mission_number), model = Model { rules: mission.rules }
+  for picture in pictures {
+    _ = player.press(keys_for(picture))
+    for row, marks in picture.words().list() {
+      for column, mark in marks.bytes {
+        if mark == 'x' {
+          model.toggle("{model.checks()[row]}", "{model.bits()[column]}")
+        }
+      }
+    }
+  }
+
+  _ = player.press(enter)
+  Launch { player, model, message: mission.message, trips: model.send(mission.message) }
+}
+
+// A row of the message's panel, in which the position of each letter matters.
+fn expect_letters(row: Str, title: Str, letters: Str) {
+  expect row.trim_suffix("│").trim_end() == "│ {title.pad_end(10)}{letters}".trim_end()
+}
+
+fn as_shown(letters: [u8]) -> Text {
+  letters.map(letter => if 32 <= letter < 127 { "{Char(letter)}" } else { "▒" }).join("")
+}
+
+// Checks the message once this many words have arrived, and returns how many letters are wrong.
+fn Launch.expect_message(self, screen: Str, arrived: Int) -> Int {
+  trips = @trips[..arrived]
+  received = @model.letters(trips.map(trip => trip.repaired))
+  marks = List.filled_by(received.size, at => if received[at] == @message[at] { " " } else { "^" })
+  rows = screen.lines()
+  expect_letters(rows[7], "Stored", @message)
+  expect_letters(rows[8], "Struck", as_shown(@model.letters(trips.map(trip => trip.struck))))
+  expect_letters(rows[9], "Received", as_shown(received))
+  expect_letters(rows[10], "", marks.join(""))
+
+  var beam = List<Text>()
+  for trip in trips {
+    for bit in @model.bits() {
+      was_set = trip.stored.has(bit)
+      beam.push(if trip.repaired.has(bit) != was_set { "!" } else { "{Int(was_set)}" })
+    }
+  }
+
+  expect rows[3].contains(" {beam.reversed().first_items(52).join("")} ")
+  marks.count(mark => mark == "^")
+}
+
+fn digits_of(word: [Text], cells: [Text]) -> Text {
+  cells.map(cell => if word.has(cell) { "1" } else { "0" }).join(" ")
+}
+
+// Checks the word that's on view, and returns its position.
+fn Launch.expect_word(self, screen: Str) -> Int {
+  rows = rows_of(screen)
+  title = rows[12].words().list()
+  number = title[2].to_int() else panic("the word's panel has no number")
+  expect title[4] == "{@trips.size}"
+
+  trip = @trips[number - 1]
+  cells = @model.bits() + @model.checks()
+  strike = "fault {trip.fault.join("+")} sounds {in_words(@model.alarms(trip.fault))}"
+  repair = match trip.blamed {
+    none => "nothing is noticed, so the damage stays"
+    some(blamed) if blamed == trip.fault => "fault {blamed.join("+")} is blamed, and undone"
+    some(blamed) => "fault {blamed.join("+")} is blamed by mistake"
+  }
+
+  expect rows[13] == cells.join(" ")
+  expect rows[14] == "Stored {digits_of(trip.stored, cells)}"
+  expect rows[15] == "Struck {digits_of(trip.struck, cells)} {strike}"
+  expect rows[16] == "Repaired {digits_of(trip.repaired, cells)} {repair}"
+  number - 1
+}
+
+// Checks the screen that ends a flight, and where Enter leads from there.
+fn Launch.expect_ending(edit self, screen: Str, mission_number: Int) {
+  garbled = @expect_message(screen, @trips.size)
+  on_view = @expect_word(screen)
+  said = unwrapped(rows_of(screen)[18..23])
+  next_word = @player.press(right)
+  expect @expect_word(next_word) == (on_view + 1) % @trips.size
+
+  next_screen = @player.press(enter)
+  if @model.complaint() is some(complaint) {
+    letters = if garbled == 1 { "1 letter" } else { "{garbled} letters" }
+    expect said == "DESIGN REJECTED. The message arrived with {letters} garbled. {complaint}"
+    expect garbled > 0 and @player.app.won_count() == 0
+    expect next_screen.contains("Mission {mission_number}:") and not next_screen.contains("★")
+
+    // The word on view was ruined, by the fault that the sentence names last.
+    trip = @trips[on_view]
+    expect @model.bits().any(bit => trip.repaired.has(bit) != trip.stored.has(bit))
+    expect ["sounds", "both"].any(verb => complaint.contains(" {trip.fault.join("+")} {verb}"))
+  } else {
+    expect said
+      == "MISSION WON. The message survived. "
+        + "Radiation struck all {@trips.size} words, and your checks repaired every one."
+    expect garbled == 0 and @player.app.won_count() == 1
+    expect next_screen.contains(
+      if mission_number == 10 { "1 of 10 won" } else { "Mission {mission_number + 1}:" }
+    )
+  }
+}
+
+fn expect_true_ending(mission_number: Int, pictures: [Text]) {
+  var launch = Launch.new(mission_number, pictures)
+  screen = launch.player.press(enter)
+  launch.expect_ending(screen, mission_number)
+}
+
+// A picture of a mission's table, which marks the cells that `is_marked` chooses.
+fn picture_of(mission_number: Int, is_marked: fn(Int, Int) -> Bool) -> Text {
+  rules = missions[mission_number - 1].rules
+  var picture = ""
+  for row in 0..rules.checks {
+    for column in 0..rules.bits {
+      picture.add(if is_marked(row, column) { "x" } else { "." })
+    }
+
+    picture.add(" ")
+  }
+
+  picture
+}
+
+test "the ending is true for an empty table, a full one, the solution and a near miss" {
+  number = each(1..=10)
+  solution = missions[number - 1].solution_picture
+  expect_true_ending(number, [])
+  expect_true_ending(number, [picture_of(number, (_, _) => true)])
+  expect_true_ending(number, [solution])
+  expect_true_ending(number, [solution, picture_of(number, (row, column) => row + column == 0)])
+}
+
+type MissionNumber = Int where 1 <= it <= 10
+
+test "the ending is true for any design" (
+  number: MissionNumber,
+  starts_solved: Bool,
+  toggled: [u8; 5],
+) {
+  start = if starts_solved { missions[number - 1].solution_picture } else { "" }
+  changes = picture_of(number, (row, column) => (Int(toggled[row]) >> column) % 2 == 1)
+  expect_true_ending(number, [start, changes])
+}
+
+test "the screen is true as each word arrives, and the verdict waits for the last" {
+  (number, picture) = each((1, "x.x .x."), (9, "xxx.. xx... .x... ..... ....."))
+  var launch = Launch.new(number, [picture])
+  var screen = launch.player.press("")
+  for arrived in 1..launch.trips.size {
+    _ = launch.expect_message(screen, arrived)
+    expect launch.expect_word(screen) == arrived - 1
+    expect unwrapped(rows_of(screen)[18..23]) == ""
+
+    wait = launch.player.session.next_timeout() else panic("the flight has stopped")
+    launch.player.session.advance(wait)
+    screen = launch.player.press("")
+  }
+
+  launch.expect_ending(screen, number)
+}
+
+test "a rejection counts the garbled letters" {
+  var player = Player.at(1)
+  screen = player.press(keys_for("x.. .x.") + enter + enter)
+
+  // Words 3, 6, 9 and so on to 42 each end in a different letter.
+  expect screen.contains("The message arrived with 14 letters garbled.")
+}

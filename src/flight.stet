@@ -2,7 +2,9 @@
 // them in turn, and the player's design repairs what it can.
 import ./design { Design }
 import ./memory { Cell, Fault, Word }
-import ./repair
+import ./repair { a_winner_repairs }
+import ./rules { BitCount }
+import ./verdict { wins }
 
 // What happened to one word.
 pub data Passage { stored: Word, fault: Fault, struck: Word, repaired: Word }
@@ -12,8 +14,37 @@ pub type Flight {
   pub readonly message: Text,
   pub readonly passages: List<Passage>,
 }
+  // The words hold the whole message, and there are no more of them than it needs.
+  claim @passages.size == (@message.size * 8).ceil_div(@design.rules.bits)
+  claim every at in 0..@message.size * 8 {
+    word_bit(@passages[at / @design.rules.bits].stored, at % @design.rules.bits)
+      == message_bit(@message, at)
+  }
+
+  // The listed faults strike in turn, and each repair is made from the struck word alone.
+  claim every position, passage in @passages { is_true_passage(@design, position, passage) }
+
+spec fn is_true_passage(design: Design, position: Int, passage: Passage) -> Bool {
+  faults = design.rules.faults()
+  passage.stored == repair.store(design, u8.wrap(passage.stored))
+    and passage.fault == faults[position % faults.size]
+    and passage.struck == passage.stored ^ passage.fault.flips()
+    and passage.repaired == repair.repair(design, passage.struck)
+}
+
+spec fn word_bit(word: Word, bit: Int) -> Bool { 0 <= bit < 8 and ((word >> bit) & 1) == 1 }
+
+spec fn letter_bit(letter: u8, bit: Int) -> Bool {
+  0 <= bit < 8 and ((letter >> (7 - bit)) & 1) == 1
+}
+
+spec fn message_bit(message: [u8], at: Int) -> Bool {
+  0 <= at < message.size * 8 and letter_bit(message[at / 8], at % 8)
+}
 
 pub fn Flight.new(design: Design, message: Str) -> Flight {
+  claim result.design == design and result.message == message
+
   faults = design.rules.faults()
   var passages = List<Passage>()
   for position, value in cut_into_words(message, design.rules.bits) {
@@ -27,9 +58,19 @@ pub fn Flight.new(design: Design, message: Str) -> Flight {
 }
 
 // Each letter's highest bit goes first, and the last word is filled up with zeros.
-fn cut_into_words(message: [u8], bits: Int) -> List<u8> {
+fn cut_into_words(message: [u8], bits: BitCount) -> List<u8> {
+  claim result.size == (message.size * 8).ceil_div(bits)
+  claim every at in 0..message.size * 8 {
+    word_bit(result[at / bits], at % bits) == message_bit(message, at)
+  }
+
   var words = List.filled((message.size * 8).ceil_div(bits), u8(0))
   for at in 0..message.size * 8 {
+    invariant words.size == (message.size * 8).ceil_div(bits)
+    invariant every other in 0..message.size * 8 {
+      word_bit(words[other / bits], other % bits) == (other < at and message_bit(message, other))
+    }
+
     if (message[at / 8] & (u8(0x80) >> (at % 8))) != 0 { words[at / bits] |= u8(1) << (at % bits) }
   }
 
@@ -38,9 +79,20 @@ fn cut_into_words(message: [u8], bits: Int) -> List<u8> {
 
 // The letters that the first `word_count` words complete, as they are at one stage of the trip.
 pub fn Flight.letters(self, word_count: Size, stage: fn(Passage) -> Word) -> List<u8> {
+  claim result.size == min(word_count * @design.rules.bits / 8, @message.size)
+  claim every at in 0..result.size * 8 {
+    message_bit(result, at)
+      == word_bit(stage(@passages[at / @design.rules.bits]), at % @design.rules.bits)
+  }
+
   bits = @design.rules.bits
   var letters = List.filled(min(word_count * bits / 8, @message.size), u8(0))
   for at in 0..letters.size * 8 {
+    invariant every other in 0..letters.size * 8 {
+      message_bit(letters, other)
+        == (other < at and word_bit(stage(@passages[other / bits]), other % bits))
+    }
+
     if Cell.data_bit(at % bits).is_set_in(stage(@passages[at / bits])) {
       letters[at / 8] |= u8(0x80) >> (at % 8)
     }
@@ -49,7 +101,47 @@ pub fn Flight.letters(self, word_count: Size, stage: fn(Passage) -> Word) -> Lis
   letters
 }
 
-pub fn Flight.received(self) -> List<u8> { @letters(@passages.size, passage => passage.repaired) }
+pub fn Flight.received(self) -> List<u8> {
+  claim result.size == @message.size
+  claim every at in 0..@message.size * 8 {
+    message_bit(result, at)
+      == word_bit(@passages[at / @design.rules.bits].repaired, at % @design.rules.bits)
+  }
+
+  @letters(@passages.size, passage => passage.repaired)
+}
+
+pub proof fn a_winners_message_survives(flight: Flight) {
+  require wins(flight.design)
+
+  claim flight.received() == flight.message.bytes
+
+  prove every passage in flight.passages { passage.repaired == passage.stored } by {
+    a_winner_repairs(flight.design, u8.wrap(passage.stored), passage.fault)
+  }
+
+  same_bits_same_message(flight.received(), flight.message)
+}
+
+proof fn same_bits_same_message(a: [u8], b: [u8]) {
+  require a.size == b.size, every at in 0..a.size * 8 { message_bit(a, at) == message_bit(b, at) }
+
+  claim a == b
+
+  prove every at in 0..a.size { a[at] == b[at] } by {
+    prove every bit in 0..8 { letter_bit(a[at], bit) == letter_bit(b[at], bit) } by {
+      prove message_bit(a, at * 8 + bit) == message_bit(b, at * 8 + bit)
+    }
+
+    same_bits_same_letter(a[at], b[at])
+  }
+}
+
+proof fn same_bits_same_letter(a: u8, b: u8) {
+  require every bit in 0..8 { letter_bit(a, bit) == letter_bit(b, bit) }
+
+  claim a == b
+}
 
 pub fn Flight.garbled_count(self) -> Size {
   var count = 0

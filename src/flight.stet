@@ -1,9 +1,11 @@
 // A message's trip through the satellite's memory. It's cut into words, the listed faults strike
 // them in turn, and the player's design repairs what it can.
+part proofs/flight
+
 import ./design { Design }
 import ./memory { Cell, Fault, Word }
-import ./repair { a_winner_repairs }
-import ./rules { BitCount }
+import ./repair { a_loser_is_ruined, a_winner_repairs, data_differs, ruins }
+import ./rules { BitCount, Rules }
 import ./verdict { wins }
 
 // What happened to one word.
@@ -111,6 +113,18 @@ pub fn Flight.received(self) -> List<u8> {
   @letters(@passages.size, passage => passage.repaired)
 }
 
+pub fn Flight.garbled_count(self) -> Size {
+  claim result == range_list(0, @message.size).count(at => @received()[at] != @message[at])
+  claim (result == 0) == (@received() == @message.bytes)
+
+  var count = 0
+  for at, letter in @received() {
+    if letter != @message[at] { count += 1 }
+  }
+
+  count
+}
+
 pub proof fn a_winners_message_survives(flight: Flight) {
   require wins(flight.design)
 
@@ -123,31 +137,25 @@ pub proof fn a_winners_message_survives(flight: Flight) {
   same_bits_same_message(flight.received(), flight.message)
 }
 
-proof fn same_bits_same_message(a: [u8], b: [u8]) {
-  require a.size == b.size, every at in 0..a.size * 8 { message_bit(a, at) == message_bit(b, at) }
-
-  claim a == b
-
-  prove every at in 0..a.size { a[at] == b[at] } by {
-    prove every bit in 0..8 { letter_bit(a[at], bit) == letter_bit(b[at], bit) } by {
-      prove message_bit(a, at * 8 + bit) == message_bit(b, at * 8 + bit)
-    }
-
-    same_bits_same_letter(a[at], b[at])
-  }
+// Whether every listed fault gets to strike a word that's full of the message.
+pub fn meets_every_fault(rules: Rules, message: Str) -> Bool {
+  message.size * 8 >= rules.faults().size * rules.bits
 }
 
-proof fn same_bits_same_letter(a: u8, b: u8) {
-  require every bit in 0..8 { letter_bit(a, bit) == letter_bit(b, bit) }
+pub proof fn a_losers_message_is_garbled(flight: Flight) {
+  require not wins(flight.design), meets_every_fault(flight.design.rules, flight.message)
 
-  claim a == b
-}
+  claim flight.received() != flight.message.bytes
 
-pub fn Flight.garbled_count(self) -> Size {
-  var count = 0
-  for at, letter in @received() {
-    if letter != @message[at] { count += 1 }
+  design = flight.design
+  bits = design.rules.bits
+  a_loser_is_ruined(design)
+  if design.rules.faults().find_where(fault => ruins(design, fault)) is some(position) {
+    prove (position + 1) * bits <= flight.message.size * 8 by { cases bits }
+    prove position < flight.passages.size by { cases bits }
+    passage = flight.passages[position]
+    prove passage.fault == design.rules.faults()[position]
+    prove data_differs(design, passage.repaired, passage.stored)
+    a_wrong_word_garbles(flight, position)
   }
-
-  count
 }

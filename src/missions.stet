@@ -1,5 +1,6 @@
 // The missions, in the order in which they teach their ideas.
 import ./design { Design }
+import ./flight { meets_every_fault }
 import ./rules { Rules }
 import ./verdict
 
@@ -25,6 +26,16 @@ pub fn Mission.solution(self) -> Design {
 const every_solution_wins = missions.all(mission => verdict.first_flaw(mission.solution()) is none)
 
 pub proof fn every_mission_can_be_won() { claim every_solution_wins }
+
+const every_message_is_long_enough =
+  missions.all(mission => meets_every_fault(mission.rules, mission.message))
+
+// A shorter message could slip past the one fault that a design gets wrong.
+pub proof fn every_message_meets_every_fault() {
+  claim every mission in missions { meets_every_fault(mission.rules, mission.message) }
+
+  prove every_message_is_long_enough
+}
 
 pub const missions: List<Mission> = [
   Mission {

@@ -1,8 +1,10 @@
 // What the satellite does with a design: it stores a word with its check bits, and later repairs it
 // from the alarms alone.
+part proofs/repair
+
 import ./design { Design, is_sounding, parity_is_linear, sets_are_equal }
-import ./memory { Check, Fault, Word, max_bits }
-import ./verdict { wins }
+import ./memory { Bit, Cell, Check, Fault, Word, max_bits }
+import ./verdict { Flaw, first_flaw, is_real, wins }
 
 // Adds the check bits that make every check even.
 pub fn store(design: Design, value: u8) -> Word {
@@ -36,6 +38,32 @@ pub proof fn a_winner_repairs(design: Design, value: u8, fault: Fault) {
   }
 
   prove diagnose(design, stored ^ fault.flips()) == fault
+}
+
+// Whether the two words differ in one of the table's data bits.
+pub spec fn data_differs(design: Design, a: Word, b: Word) -> Bool {
+  ((a ^ b) & ((u16(1) << design.rules.bits) - 1)) != 0
+}
+
+// Whether this fault leaves the data wrong even after the repair, whatever was stored.
+pub spec fn ruins(design: Design, fault: Fault) -> Bool {
+  every value: u8 {
+    data_differs(design, repair(design, store(design, value) ^ fault.flips()), store(design, value))
+  }
+}
+
+// A rejected design has a listed fault that it never undoes.
+pub proof fn a_loser_is_ruined(design: Design) {
+  require not wins(design)
+
+  claim any fault in design.rules.faults() { ruins(design, fault) }
+
+  if first_flaw(design) is some(flaw) {
+    match flaw {
+      :missed(fault) => a_missed_fault_ruins(design, fault)
+      :alike(first, second) => one_twin_ruins(design, first, second)
+    }
+  }
 }
 
 // No design, good or bad, damages a word that radiation left alone.

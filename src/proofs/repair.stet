@@ -1,0 +1,95 @@
+// The lemmas behind `a_loser_is_ruined`.
+part of repair
+
+proof fn a_missed_fault_ruins(design: Design, fault: Fault) {
+  require design.rules.can_suffer(fault), design.alarms_of(fault) == 0
+
+  claim ruins(design, fault)
+
+  prove every value: u8 {
+    data_differs(design, repair(design, store(design, value) ^ fault.flips()), store(design, value))
+  } by {
+    only_flips_sound_alarms(design, store(design, value), fault)
+    flips_are_in_memory(design, fault)
+    silence_means_data(design, fault.flips())
+  }
+}
+
+// The satellite blames the same fault for both, and that's wrong for at least one.
+proof fn one_twin_ruins(design: Design, first: Fault, second: Fault) {
+  require design.rules.faults().has(first), design.rules.faults().has(second)
+  require first != second, design.alarms_of(first) == design.alarms_of(second)
+
+  claim ruins(design, first) or ruins(design, second)
+
+  if design.alarms_of(first) == 0 {
+    a_missed_fault_ruins(design, first)
+  } else if diagnose(design, first.flips()) is some(blamed) {
+    a_wrong_guess_ruins(design, if blamed == first { second } else { first }, blamed)
+  }
+}
+
+proof fn a_wrong_guess_ruins(design: Design, fault: Fault, blamed: Fault) {
+  require design.rules.can_suffer(fault), diagnose(design, fault.flips()) == blamed, blamed != fault
+
+  claim ruins(design, fault)
+
+  prove design.rules.can_suffer(blamed) and design.alarms_of(blamed) == design.alarms_of(fault)
+
+  flips_are_in_memory(design, fault)
+  flips_are_in_memory(design, blamed)
+  flips_are_distinct(design, fault, blamed)
+  left = fault.flips() ^ blamed.flips()
+  prove every check: Check { not design.is_odd(check, left) } by {
+    parity_is_linear(design, fault.flips(), blamed.flips(), check)
+  }
+
+  prove design.alarms(left) == 0
+  silence_means_data(design, left)
+  prove every value: u8 {
+    data_differs(design, repair(design, store(design, value) ^ fault.flips()), store(design, value))
+  } by {
+    only_flips_sound_alarms(design, store(design, value), fault)
+    prove diagnose(design, store(design, value) ^ fault.flips()) == blamed
+  }
+}
+
+// Whether only the table's data bits, and check bits, are set.
+spec fn is_in_memory(design: Design, word: Word) -> Bool {
+  ((word & 0xff) >> design.rules.bits) == 0 and word < 1 << 13
+}
+
+proof fn flips_are_in_memory(design: Design, fault: Fault) {
+  require design.rules.can_suffer(fault)
+
+  claim fault.flips() != 0 and is_in_memory(design, fault.flips())
+}
+
+proof fn flips_are_distinct(design: Design, first: Fault, second: Fault) {
+  require design.rules.can_suffer(first), design.rules.can_suffer(second), first != second
+
+  claim first.flips() != second.flips()
+
+  match (first, second) {
+    (:single(a), :single(b)) => masks_are_distinct(a, a, b, b)
+    (:single(a), :double(b, c)) => masks_are_distinct(a, a, b, c)
+    (:double(a, b), :single(c)) => masks_are_distinct(a, b, c, c)
+    (:double(a, b), :double(c, d)) => masks_are_distinct(a, b, c, d)
+  }
+}
+
+// A word with one or two cells set says which they are.
+proof fn masks_are_distinct(a: Cell, b: Cell, c: Cell, d: Cell) {
+  claim (a.mask() | b.mask()) == if a == b { a.mask() } else { a.mask() ^ b.mask() }
+  claim (c.mask() | d.mask()) == if c == d { c.mask() } else { c.mask() ^ d.mask() }
+  claim if (a.mask() | b.mask()) == (c.mask() | d.mask()) { (a, b) == (c, d) or (a, b) == (d, c) }
+}
+
+// Damage that sounds no alarm can't be in the check bits alone, since each sounds its own.
+proof fn silence_means_data(design: Design, damage: Word) {
+  require damage != 0, is_in_memory(design, damage), design.alarms(damage) == 0
+
+  claim data_differs(design, damage, 0)
+
+  prove every check: Check { not design.is_odd(check, damage) }
+}

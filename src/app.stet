@@ -21,6 +21,12 @@ pub type App {
   pub screen: Screen = :menu,
   pub dialog: Dialog? = none,
 }
+  claim @current < @benches.size == missions.size
+
+  // Each bench has its own mission's faults and wiring limits.
+  claim every position, bench in @benches {
+    position < missions.size and bench.design.rules == missions[position].rules
+  }
 
 pub fn App.new() -> App {
   App { benches: missions.map(mission => Bench.new(mission.rules)) }

@@ -12,6 +12,9 @@ import ./wording
 const faults_per_column = 7
 
 pub fn show(edit bench: Bench, briefing: Str) {
+  // No key on this screen changes the mission's terms, or gives or takes away a win.
+  claim bench.design.rules == old bench.design.rules and bench.winner == old bench.winner
+
   ui.row(height: :fixed(10), () => {
     ui.panel("Parity checks", width: :fixed(38), padding: (1, 0), () => {
       wiring_table(bench.design, bench.cursor)

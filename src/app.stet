@@ -1,9 +1,9 @@
 // The state of the whole game. This module knows nothing about the screen.
 import ./bench { Bench }
 import ./flight { Flight }
-import ./missions { Mission, missions }
+import ./missions { Mission, every_message_meets_every_fault, missions }
 import ./playback { Playback }
-import ./verdict
+import ./verdict { wins }
 
 pub type Screen = menu | bench | flight(Playback)
 
@@ -49,8 +49,33 @@ pub fn App.has_work(self) -> Bool {
 }
 
 pub fn App.launch(edit self) {
+  spec launched = (old self).bench().design
+
+  // It's this bench's design that flies, and the mission's message survives exactly if that wins.
+  claim @screen is :flight(playback)
+    and playback.flight.design == launched
+    and playback.flight.message == @mission().message
+    and (playback.flight.received() == @mission().message.bytes) == wins(launched)
+
+  // A win goes to this mission, and to no other.
+  claim @current == old @current and @bench().design == launched
+  claim @bench().winner == if wins(launched) { some(launched) } else { (old self).bench().winner }
+  claim every position in 0..missions.size {
+    position == @current or @benches[position] == (old @benches)[position]
+  }
+
   @bench().submit()
-  @screen = :flight(Playback.new(Flight.new(@bench().design, @mission().message)))
+  trip = Flight.new(@bench().design, @mission().message)
+  proof every_message_meets_every_fault()
+  prove if wins(trip.design) { trip.received() == trip.message.bytes } by {
+    flight.a_winners_message_survives(trip)
+  }
+
+  prove if not wins(trip.design) { trip.received() != trip.message.bytes } by {
+    flight.a_losers_message_is_garbled(trip)
+  }
+
+  @screen = :flight(Playback.new(trip))
 }
 
 // A rejected design goes back to the bench. A win leads to the next mission, or after the last one

@@ -37,6 +37,12 @@ pub fn Design.toggle(edit self, slot: Slot) {
       or is_within((old self).wire_count() + 1, @rules.max_wires)
         and is_within((old self).wires_on(slot.check) + 1, @rules.max_wires_per_check))
 
+  // A refusal names a limit that the wire would really pass.
+  claim if fails Refusal.out_of_wire { not is_within(@wire_count() + 1, @rules.max_wires) }
+  claim if fails Refusal.check_is_full {
+    not is_within(@wires_on(slot.check) + 1, @rules.max_wires_per_check)
+  }
+
   claim if succeeds { @has_wire(slot) != (old self).has_wire(slot) } else { self == old self }
   claim every other: Slot {
     other == slot or @has_wire(other) == (old self).has_wire(other)

@@ -17,6 +17,8 @@ pub data Mission {
 
 // It's wired by the same calls as a player's design, so it's within the wiring limits.
 pub fn Mission.solution(self) -> Design {
+  claim result.rules == @rules
+
   Design.from_picture(@rules, @solution_picture) catch _ {
     panic("a known solution passes its wiring limit")
   }

@@ -51,6 +51,8 @@ pub fn App.has_work(self) -> Bool {
 pub fn App.launch(edit self) {
   spec launched = (old self).bench().design
 
+  claim never panics
+
   // It's this bench's design that flies, and the mission's message survives exactly if that wins.
   claim @screen is :flight(playback)
     and playback.flight.design == launched

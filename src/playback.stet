@@ -9,6 +9,11 @@ pub type Playback {
   pub readonly arrived: Size = 1,
   pub readonly inspected: Size = 0,
 }
+  // The word on view is one that has arrived.
+  claim @inspected < @arrived <= @flight.passages.size
+
+  // Watching a flight doesn't change how it went.
+  claim every method { @flight == old @flight }
 
 pub fn Playback.new(take flight: Flight) -> Playback {
   require flight.passages.size > 0

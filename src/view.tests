@@ -28,7 +28,7 @@ test "hjkl move the cursor, c clears and u undoes" {
 
 test "a terminal that's too small says so, and keys change nothing until it grows" {
   var player = Player.at(1)
-  player.session.resize((79, 24))
+  player.session.resize(each((79, 24), (80, 23)))
   expect player.press("1").contains("at least 80 by 24")
 
   player.session.resize((120, 40))
@@ -47,6 +47,12 @@ test "the menu wraps around, and each mission keeps its own design" {
   expect player.press("{up}{enter}").contains("Mission 10: Graduation Flight")
   expect player.press("").contains("Wires:  0/20")
   expect player.press("{escape}j{enter}").contains("Wires: 2")
+}
+
+test "each mission keeps its own undo steps" {
+  var player = Player.at(1)
+  expect player.press("12{escape}j{enter}567u").contains("Wires: 2")
+  expect player.press("{escape}k{enter}u").contains("Wires: 1")
 }
 
 test "a wire past a limit is refused, with the reason" {
@@ -101,6 +107,17 @@ test "a flight plays by itself, and a winning design's message survives" {
   end = player.press("")
   expect end.contains("Received  HELLO FROM ORBIT") and end.contains("MISSION WON")
   expect player.press(escape).contains("★ won")
+}
+
+test "a won mission stays won when a worse design is launched, which is still rejected" {
+  var player = Player.at(1)
+  expect not player.press(keys_for("x.x .xx") + enter).contains("★")
+
+  rejected = player.press("{escape}3{enter}{enter}")
+  expect rejected.contains("DESIGN REJECTED") and not rejected.contains("MISSION WON")
+
+  bench = player.press(enter)
+  expect bench.contains("Mission 1:") and bench.contains("★ won")
 }
 
 test "a rejection shows the garbled message, the flaw, and a word that it ruined" {

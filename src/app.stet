@@ -68,6 +68,8 @@ pub fn App.launch(edit self) {
 
   @bench().submit()
   trip = Flight.new(@bench().design, @mission().message)
+
+  // A rejected design can't get lucky, since every fault strikes the message.
   proof every_message_meets_every_fault()
   prove if wins(trip.design) { trip.received() == trip.message.bytes } by {
     flight.a_winners_message_survives(trip)

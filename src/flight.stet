@@ -68,7 +68,6 @@ fn cut_into_words(message: [u8], bits: BitCount) -> List<u8> {
 
   var words = List.filled((message.size * 8).ceil_div(bits), u8(0))
   for at in 0..message.size * 8 {
-    invariant words.size == (message.size * 8).ceil_div(bits)
     invariant every other in 0..message.size * 8 {
       word_bit(words[other / bits], other % bits) == (other < at and message_bit(message, other))
     }
@@ -148,14 +147,8 @@ pub proof fn a_losers_message_is_garbled(flight: Flight) {
   claim flight.received() != flight.message.bytes
 
   design = flight.design
-  bits = design.rules.bits
   a_loser_is_ruined(design)
   if design.rules.faults().find_where(fault => ruins(design, fault)) is some(position) {
-    prove (position + 1) * bits <= flight.message.size * 8 by { cases bits }
-    prove position < flight.passages.size by { cases bits }
-    passage = flight.passages[position]
-    prove passage.fault == design.rules.faults()[position]
-    prove data_differs(design, passage.repaired, passage.stored)
     a_wrong_word_garbles(flight, position)
   }
 }

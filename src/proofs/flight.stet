@@ -38,16 +38,6 @@ proof fn same_bits_same_message(a: [u8], b: [u8]) {
   claim a == b
 
   prove every at in 0..a.size { a[at] == b[at] } by {
-    prove every bit in 0..8 { letter_bit(a[at], bit) == letter_bit(b[at], bit) } by {
-      prove message_bit(a, at * 8 + bit) == message_bit(b, at * 8 + bit)
-    }
-
-    same_bits_same_letter(a[at], b[at])
+    prove every bit in 0..8 { letter_bit(a[at], bit) == letter_bit(b[at], bit) }
   }
-}
-
-proof fn same_bits_same_letter(a: u8, b: u8) {
-  require every bit in 0..8 { letter_bit(a, bit) == letter_bit(b, bit) }
-
-  claim a == b
 }

@@ -34,8 +34,6 @@ proof fn a_wrong_guess_ruins(design: Design, fault: Fault, blamed: Fault) {
 
   claim ruins(design, fault)
 
-  prove design.rules.can_suffer(blamed) and design.alarms_of(blamed) == design.alarms_of(fault)
-
   flips_are_in_memory(design, fault)
   flips_are_in_memory(design, blamed)
   flips_are_distinct(design, fault, blamed)

@@ -12,6 +12,8 @@
 4. My design never has more wires than the mission allows, and a wire that fits is never refused.
 5. Every mission can be won within its wiring limit.
 6. A winning design repairs every listed fault, so my message survives. A rejected design garbles it.
+7. Each mission is played under its own terms, which README.md lists, and lists every fault that those allow and no other.
+8. All that a screen tells me about my design or its flight is true.
 
 ## Other rules
 - The check bits lie right after the data bits in memory. So in a mission with both failing check bits and double flips, the last data bit can flip with check bit A, and A with B.

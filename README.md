@@ -36,23 +36,36 @@ To win the first mission, press Enter, `1`, `3`, `j`, `2`, `3` and Enter.
 | 10. Graduation Flight | 8 | 5 | yes | yes | 20 | 5 |
 
 ## What's proved
+- A mission lists every fault that its terms allow, once each, and no other: a flip of each data bit, of each check bit if those can fail, and of each two neighbors among them if it has double flips.
 - For any flip of one bit or two, a check sounds its alarm exactly when it watches an odd number of them.
 - A design is judged a winner when, and only when, every listed fault has its own distinct, nonempty set of alarms. No other design is recorded as a win.
 - For any other design, the judge names a listed fault that's really missed, or two that really look alike.
-- No design passes its wiring limits. A wire that fits is never refused, and toggling it changes no other.
+- Each mission's table is always under that mission's own terms, whatever keys are pressed.
+- No design passes its wiring limits. A wire that fits is never refused, and toggling it changes no other. A refusal is for a limit that the wire would really pass.
 - Each mission's known solution wins, and is within its limits. The build works this out.
 - Whatever a word holds, a winning design undoes every listed fault in it. No design damages a word that wasn't struck.
+- A winning design brings any message home unchanged, though a listed fault strikes every word of it.
+- A rejected design garbles any message that has a full word for each listed fault. Every mission's message is that long.
+- A launch can't crash. It flies the chosen mission's design and message, so the message survives exactly when that design wins. It records a win for that mission alone, and takes none away.
+- A flight's count of garbled letters is the number that differ from those that were sent.
 
 ## What's only tested
-- Which faults a mission lists.
-- Cutting a message into words and joining them again, and that a rejected design always garbles the message.
-- The screens, their wording and the keys, which includes showing the judge's verdict. The tests win all ten missions from the keyboard, and test/run.stet plays the first in the built program.
+The proofs stop at the game's state. They don't cover what's drawn from it, or which key does what.
+- That the missions have the terms in the table above. The proofs take the terms as given, so one test repeats the table, and another fills each mission's table from the keyboard until its limits stop it.
+- The wiring screen: its table, gauges, lamps, marks and verdict, and moving, toggling, undoing and clearing. In all ten missions, they're compared after each key with a plain model, src/model.tests, which calls none of the game's code.
+- The flight's screen, against the same model: the message, the word on view, the verdict and the number of garbled letters that it shows. A rejection ends on a word that its flaw ruined.
+- The order of the faults, and so which flaw is named and which of two alike faults is blamed.
+- The menu, the dialogs, quitting and small terminals. The tests win all ten missions from the keyboard, and test/run.stet plays the first in the built program.
+
+Outside a launch, an index or a sum that isn't proved safe is checked at run time. Nothing checks the colors, or that the briefings and tips give good advice.
 
 ## The code
 | In src/ | What it has |
 |-|-|
 | memory, rules, design, verdict | Faults, a puzzle's terms, the table and its alarms, and the judge |
 | repair, flight | What the satellite does with a word, and with a message |
+| proofs/ | The lemmas behind the claims of those two |
 | missions | The ten missions and their solutions |
 | bench, playback, app | The state of the game |
 | view, menu_view, bench_view, flight_view, dialogs, look, wording | The screens and their keys |
+| model.tests, player.tests | The plain model, and a player who presses keys, which the screens' tests share |

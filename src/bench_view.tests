@@ -130,3 +130,11 @@ test "a check bit lights its own lamp, and a twin that's a double flip is named 
   expect screen.contains("B   ·B··· ok") and screen.contains("5+A A···· = 3")
   expect screen.contains("C   ··C·· = 1+2") and screen.contains("1   AB··· = A+B")
 }
+
+test "a flaw that takes two rows leaves room for a refusal" {
+  var player = Player.at(10)
+  screen = player.press("j12j12j13j13j125678")
+  expect unwrapped(rows_of(screen)[20..23])
+    == "Alike: a flip of bit 1 and the double flip 2+3 both sound alarms A, B, C, D and E. "
+      + "That check can't take another wire. Remove one from its row first."
+}

@@ -123,7 +123,8 @@ fn word_row(title: Str, rules: Rules, word: Word, passage: Passage, note: Str) {
     runs.append([run(digit(cell.is_set_in(word)), style), run(" ")])
   }
 
-  line(runs + [run(" {note}")])
+  // In the widest table, the longest note fills the row to its last column.
+  line(runs + [run(note)])
 }
 
 fn repair_note(playback: Playback) -> Text {

@@ -180,3 +180,11 @@ test "a rejection counts the garbled letters" {
   // Words 3, 6, 9 and so on to 42 each end in a different letter.
   expect screen.contains("The message arrived with 14 letters garbled.")
 }
+
+test "the longest note on a word isn't cut off" {
+  // In the widest table, the double flip 4+5 sounds all five alarms. It strikes word 17.
+  var launch = Launch.new(10, ["...x.... ...x.... ....x... ....x... ....x..."])
+  var screen = launch.player.press(enter)
+  while launch.expect_word(screen) != 16 { screen = launch.player.press(right) }
+  expect screen.contains("fault 4+5 sounds alarms A, B, C, D and E")
+}

@@ -50,14 +50,15 @@ pub fn App.has_work(self) -> Bool {
 
 pub fn App.launch(edit self) {
   spec launched = (old self).bench().design
+  spec message = missions[old @current].message
 
   claim never panics
 
   // It's this bench's design that flies, and the mission's message survives exactly if that wins.
   claim @screen is :flight(playback)
     and playback.flight.design == launched
-    and playback.flight.message == @mission().message
-    and (playback.flight.received() == @mission().message.bytes) == wins(launched)
+    and playback.flight.message == message
+    and (playback.flight.received() == message.bytes) == wins(launched)
 
   // A win goes to this mission, and to no other.
   claim @current == old @current and @bench().design == launched

@@ -41,7 +41,16 @@ pub fn Bench.move(edit self, direction: Direction) {
   }
 }
 
+// The wire under the cursor has changed and no other, or else it didn't fit and was refused.
+spec fn Bench.has_toggled(self, before: Design) -> Bool {
+  (@refusal is none) == before.can_toggle(@cursor) and every slot: Slot {
+    (@design.has_wire(slot) != before.has_wire(slot)) == (slot == @cursor and @refusal is none)
+  }
+}
+
 pub fn Bench.toggle(edit self) {
+  claim @cursor == old @cursor and @has_toggled(old @design)
+
   before = @design
   @design.toggle(@cursor) catch refusal {
     @refusal = refusal
@@ -54,6 +63,10 @@ pub fn Bench.toggle(edit self) {
 
 // Jumps to a bit in the cursor's row and toggles it, if the table has that bit.
 pub fn Bench.toggle_bit(edit self, bit: Bit) {
+  claim if bit < @design.rules.bits {
+    @cursor == Slot { check: old @cursor.check, bit } and @has_toggled(old @design)
+  }
+
   if bit >= @design.rules.bits { return }
   @cursor.bit = bit
   @toggle()

@@ -25,17 +25,20 @@ pub fn Design.wires_on(self, check: Check) -> Int { @rows[check].count_ones() }
 
 pub fn Design.wire_count(self) -> Int { @rows.sum(row => row.count_ones()) }
 
+// A wire can always be removed, and can be added whenever it fits.
+pub spec fn Design.can_toggle(self, slot: Slot) -> Bool {
+  @has_wire(slot)
+    or is_within(@rows.sum(row => row.count_ones()) + 1, @rules.max_wires)
+      and is_within(@rows[slot.check].count_ones() + 1, @rules.max_wires_per_check)
+}
+
 pub type Refusal = out_of_wire | check_is_full
 
 // Adds a wire or removes it.
 pub fn Design.toggle(edit self, slot: Slot) {
   require @rules.has_slot(slot)
 
-  // A wire can always be removed, and can be added whenever it fits.
-  claim succeeds
-    == ((old self).has_wire(slot)
-      or is_within((old self).wire_count() + 1, @rules.max_wires)
-        and is_within((old self).wires_on(slot.check) + 1, @rules.max_wires_per_check))
+  claim succeeds == (old self).can_toggle(slot)
 
   // A refusal names a limit that the wire would really pass.
   claim if fails Refusal.out_of_wire { not is_within(@wire_count() + 1, @rules.max_wires) }

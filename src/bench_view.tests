@@ -1,17 +1,26 @@
 // These tests compare all that the wiring screen says about a design with the plain model.
 import ./missions { missions }
 import ./model { Model }
-import ./player { Player, keys_for, rows_of, unwrapped }
+import ./player { Player, down, keys_for, left, right, rows_of, unwrapped, up }
 
 // The keys that the model knows. Those that toggle come most often.
 const keys = "12345678 12345678 jjjkhluuc"
 
 // The model's bench.
-type Desk { model: Model, row: Int = 0, column: Int = 0, earlier: List<Model> = [] }
+type Desk {
+  model: Model,
+  row: Int = 0,
+  column: Int = 0,
+  earlier: List<Model> = [],
+  refusal: Text = "",
+}
 
 fn Desk.press(edit self, key: u8) {
   before = copy @model
   rules = before.rules
+  if key is '1'..='8' and key - '1' >= rules.bits { return }
+
+  @refusal = ""
   match key {
     'j' => @row = (@row + 1) % rules.checks
     'k' => @row = (@row + rules.checks - 1) % rules.checks
@@ -23,16 +32,21 @@ fn Desk.press(edit self, key: u8) {
       return
     }
     else => {
-      if key != ' ' {
-        if key - '1' >= rules.bits { return }
-        @column = key - '1'
-      }
-
+      if key != ' ' { @column = key - '1' }
       @model.toggle(before.checks()[@row], before.bits()[@column])
+      if @model == before { @refusal = why_refused(before) }
     }
   }
 
   if @model != before { @earlier.push(before) }
+}
+
+fn why_refused(model: Model) -> Str {
+  if model.rules.max_wires == model.wires.size {
+    "You're out of wire. Remove one before you add another."
+  } else {
+    "That check can't take another wire. Remove one from its row first."
+  }
 }
 
 fn Desk.table_rows(self) -> List<Text> {
@@ -90,9 +104,8 @@ fn expect_screen(screen: Str, desk: Desk) {
   expect rows[11].contains(": {identified} of {faults.size} identified")
   expect rows[12..19] == fault_rows(desk.model)
 
-  // Why a wire was refused may come after this.
   status = desk.model.complaint() else "Every fault has its own alarms. Press Enter to launch."
-  expect unwrapped(rows[20..23]).starts_with(status)
+  expect unwrapped(rows[20..23]) == unwrapped([status, desk.refusal])
 }
 
 // Presses `setup` all at once, and then compares the screen after each of `steps`.
@@ -122,6 +135,17 @@ test "the screen is true after any keys" (
 ) {
   setup = if starts_solved { keys_for(missions[number - 1].solution_picture) } else { "" }
   expect_agreement(number, setup, choices.map(choice => keys[choice % keys.size]))
+}
+
+test "a refusal is explained until the next key that does something" {
+  (number, setup) = each((4, "12345678j1234"), (7, "12"), (9, "123j123j123j123"))
+  expect_agreement(number, setup, "5{each("1", "5", "8", " ", "j", "u", "c")}")
+}
+
+test "the arrows move as h, j, k and l do" {
+  (arrow, letter) = each((left, "h"), (down, "j"), (up, "k"), (right, "l"))
+  var by_arrow = Player.at(10), by_letter = Player.at(10)
+  expect by_arrow.press(arrow) == by_letter.press(letter)
 }
 
 test "a check bit lights its own lamp, and a twin that's a double flip is named in full" {

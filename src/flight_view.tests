@@ -1,7 +1,7 @@
 // These tests compare all that the flight's screen says with the plain model.
 import ./missions { missions }
 import ./model { Model, Trip, in_words }
-import ./player { Player, enter, keys_for, right, rows_of, unwrapped }
+import ./player { Player, enter, keys_for, left, right, rows_of, unwrapped }
 
 // A launch, in the game and in the model.
 type Launch { player: Player, model: Model, message: Text, trips: List<Trip> }
@@ -171,6 +171,15 @@ test "the screen is true as each word arrives, and the verdict waits for the las
   }
 
   launch.expect_ending(screen, number)
+}
+
+test "each key steps through the words in its own direction, and wraps around" {
+  (key, position) = each((left, 42), ("h", 42), (right, 1), ("l", 1))
+
+  // An empty table's flight ends on the first of its 43 words.
+  var launch = Launch.new(1, [])
+  screen = launch.player.press(enter + key)
+  expect launch.expect_word(screen) == position
 }
 
 test "a rejection counts the garbled letters" {

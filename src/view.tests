@@ -183,6 +183,7 @@ test quits_after {
   "1qy"           => true
   "1q\x1by"       => false
   "13j23\r\x1bcq" => false
+  "1\x1bjq"       => false
 }
 
 test "q works in a terminal that's too small" {

@@ -162,3 +162,12 @@ test "a flaw that takes two rows leaves room for a refusal" {
     == "Alike: a flip of bit 1 and the double flip 2+3 both sound alarms A, B, C, D and E. "
       + "That check can't take another wire. Remove one from its row first."
 }
+
+test "ok is green, missed is red, and the faults that the cursor's bit is in stand out" {
+  var player = Player.at(6)
+  rows = rows_of(player.press("1j23"))
+  expect rows[12..15] == ["1 A··· ok 3+4 ·B·· = 2", "2 ·B·· = 3 4+5 ···· missed", "3 ·B·· = 2"]
+  expect player.text_in(style => style.color == :green)[12..15] == ["ok", "", ""]
+  expect player.text_in(style => style.color == :red)[12..15] == ["", "missed", ""]
+  expect player.text_in(style => style.reverse)[12..19] == ["3+4", "", "3", "", "", "", "2+3"]
+}

@@ -84,10 +84,34 @@ fn Launch.expect_word(self, screen: Str) -> Int {
   number - 1
 }
 
+// At a flight's end, what's wrong is red and what's right is green, and the wrong bits stand out.
+fn Launch.expect_styles(edit self, on_view: Int) {
+  var wrong_letters = List<u8>(), right_letters = List<u8>()
+  for at, letter in @model.letters(@trips.map(trip => trip.repaired)) {
+    if letter == @message[at] { right_letters.push(letter) } else { wrong_letters.push(letter) }
+  }
+
+  red = @player.text_in(style => style.color == :red)
+  green = @player.text_in(style => style.color == :green)
+  expect red[9] == as_shown(wrong_letters).replace(" ", "")
+  expect green[9] == as_shown(right_letters).replace(" ", "")
+  expect red[18].is_empty() == wrong_letters.is_empty()
+  expect green[18].is_empty() != wrong_letters.is_empty()
+
+  trip = @trips[on_view]
+  standing_out = @player.text_in(style => style.reverse)
+  for row, word in [trip.stored, trip.struck, trip.repaired] {
+    cells =
+      (@model.bits() + @model.checks()).filter(cell => word.has(cell) != trip.stored.has(cell))
+    expect standing_out[14 + row] == digits_of(word, cells).replace(" ", "")
+  }
+}
+
 // Checks the screen that ends a flight, and where Enter leads from there.
 fn Launch.expect_ending(edit self, screen: Str, mission_number: Int) {
   garbled = @expect_message(screen, @trips.size)
   on_view = @expect_word(screen)
+  @expect_styles(on_view)
   said = unwrapped(rows_of(screen)[18..23])
   next_word = @player.press(right)
   expect @expect_word(next_word) == (on_view + 1) % @trips.size

@@ -1,5 +1,6 @@
 // Plays the game on a Session, which runs the view with no terminal.
 import extra/term_ui as ui
+import extra/tui { Frame, Style }
 import ./app { App }
 import ./view
 
@@ -16,11 +17,21 @@ pub fn Player.new(size: (Int, Int) = (80, 24)) -> Player {
   Player { app: App.new(), session: ui.Session.new(size) }
 }
 
+fn Player.frame(edit self) -> Frame {
+  @session.render((edit provider) => with ui.View = edit provider { view.show(edit @app) })
+}
+
 // Returns the text on the screen after these keys.
 pub fn Player.press(edit self, keys: Str) -> Text {
   @session.send_keys(keys, uses_alt: false)
-  frame = @session.render((edit provider) => with ui.View = edit provider { view.show(edit @app) })
-  frame.text()
+  @frame().text()
+}
+
+// For each row of the screen, the text in a wanted style, without its spaces.
+pub fn Player.text_in(edit self, is_wanted: fn(Style) -> Bool) -> List<Text> {
+  @frame().runs().map(row => {
+    row.filter(run => is_wanted(run.style)).map(run => run.text.replace(" ", "")).join("")
+  })
 }
 
 // A player who has just opened this mission, counting from 1.

@@ -1,5 +1,6 @@
 // These tests play the game on a Session, which runs the view with no terminal.
-import ./player { Player, down, enter, escape, keys_for, right, up }
+import ./missions { missions }
+import ./player { Player, down, enter, escape, keys_for, right, rows_of, unwrapped, up }
 import ./verdict
 
 fn screen_after(keys: Str, mission: Int = 1) -> Text {
@@ -155,6 +156,20 @@ test "help fits on the screen, and takes the keys until it's closed" {
 
   closed = player.press(escape)
   expect closed.contains("Wires: 0") and not closed.contains("How to play")
+}
+
+// The text that's wrapped between two columns of the screen.
+fn text_between(screen: Str, first: Int, end: Int) -> Text {
+  rows =
+    screen.lines().map(row => row.pad_end(end).char_list()[first..end].map(c => "{c}").join(""))
+  unwrapped(rows_of(rows.join("\n")))
+}
+
+test "each mission shows its own briefing and its own tip, in full" {
+  position = each(0..missions.size)
+  var player = Player.at(position + 1)
+  expect text_between(player.press(""), 38, 80).contains(missions[position].briefing)
+  expect text_between(player.press("t"), 12, 68).contains(missions[position].tip)
 }
 
 test "a tip leads to the known solution, which leaves the player's design alone" {

@@ -58,7 +58,7 @@ fn show_bench(edit app: App) {
 
 fn show_flight(edit app: App) {
   mission_title(app)
-  :flight(playback) = edit app.screen else return
+  :flight(playback) = edit app.screen else panic("only a flight is shown as one")
   flight_view.show(edit playback)
   if ui.is_pressed(:enter) {
     if playback.is_over() { app.continue_after_flight() } else { playback.finish() }

@@ -4,6 +4,10 @@
 - **What is a failing check bit?** Taken to be a flip of the parity bit that a check keeps in memory, which sounds that check's alarm alone. It isn't a check that's stuck on or off.
 - **Is a design over its wiring limit rejected?** Every rejection has to show a missed fault or two that look alike, and such a design may have neither. So the wire that would pass a limit is refused when it's placed.
 - **Should progress outlast the program?** The spec doesn't ask for it, so nothing is saved, and every mission is open from the start.
+- **Should `q` ask when the only work left is in the undo steps?** It doesn't, so a stray `c` and then `q` loses a first table without a question. It could ask whenever there's a step to undo.
+- **Should one key both skip a flight and leave its verdict?** Enter does both, so a skip that comes just after the last word leaves before the verdict is read. The win is kept, and a rejected design's flaw is on its wiring screen too. The verdict could ignore Enter for a moment.
+- **How much should a tip give away?** Mission 9's is right but thin: of the 720 tables that give each bit a different pair of checks as it says, 9 win. It could add that the order of the columns matters. That's true from mission 6 on, though mission 8's briefing is the first to say it.
+- **Do the students' terminals have a dark background?** Taken to be so. The alarms' letters are bold yellow, which may be faint on white. Setting `NO_COLOR=1` turns the colors off, and loses no information.
 
 ## Rules that must always hold
 1. A check sounds its alarm exactly when an odd number of the bits that it watches have flipped.

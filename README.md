@@ -46,18 +46,20 @@ To win the first mission, press Enter, `1`, `3`, `j`, `2`, `3` and Enter.
 - Whatever a word holds, a winning design undoes every listed fault in it. No design damages a word that wasn't struck.
 - A winning design brings any message home unchanged, though a listed fault strikes every word of it.
 - A rejected design garbles any message that has a full word for each listed fault. Every mission's message is that long.
-- A launch can't crash. It flies the chosen mission's design and message, so the message survives exactly when that design wins. It records a win for that mission alone, and takes none away.
+- Working out a launch can't crash, though showing it is only tested. It flies the chosen mission's design and message, so the message survives exactly when that design wins. It records a win for that mission alone, and takes none away.
 - A flight's count of garbled letters is the number that differ from those that were sent.
 
 ## What's only tested
 The proofs stop at the game's state. They don't cover what's drawn from it, or which key does what.
 - That the missions have the terms in the table above. The proofs take the terms as given, so one test repeats the table, and another fills each mission's table from the keyboard until its limits stop it.
-- The wiring screen: its table, gauges, lamps, marks and verdict, and moving, toggling, undoing and clearing. In all ten missions, they're compared after each key with a plain model, src/model.tests, which calls none of the game's code.
+- The wiring screen: its table, gauges, lamps, marks, verdict and refusals, and moving, undoing and clearing. In all ten missions, they're compared after each key with a plain model, src/model.tests, which calls none of the game's code.
 - The flight's screen, against the same model: the message, the word on view, the verdict and the number of garbled letters that it shows. A rejection ends on a word that its flaw ruined.
+- That what's right is green and what's wrong is red, and which faults and bits are highlighted.
+- That a mission stays won when you move on from its flight.
 - The order of the faults, and so which flaw is named and which of two alike faults is blamed.
-- The menu, the dialogs, quitting and small terminals. The tests win all ten missions from the keyboard, and test/run.stet plays the first in the built program.
+- The menu, the briefings, the dialogs, quitting and small terminals. The tests win all ten missions from the keyboard, and test/run.stet plays the first in the built program.
 
-Outside a launch, an index or a sum that isn't proved safe is checked at run time. Nothing checks the colors, or that the briefings and tips give good advice.
+Except in working out a launch, an index or a sum that isn't proved safe is checked at run time. Nothing checks that the colors are easy to read in your terminal, or that the briefings and tips give good advice.
 
 ## The code
 | In src/ | What it has |

@@ -44,9 +44,7 @@ pub fn App.move_choice(edit self, steps: Int) {
 pub fn App.won_count(self) -> Size { @benches.count(bench => bench.winner is not none) }
 
 // Nothing is saved, so this is what quitting would lose.
-pub fn App.has_work(self) -> Bool {
-  @won_count() > 0 or @benches.any(bench => bench.design.wire_count() > 0)
-}
+pub fn App.has_work(self) -> Bool { @benches.any(bench => bench.has_work()) }
 
 pub fn App.launch(edit self) {
   spec launched = (old self).bench().design

@@ -84,6 +84,11 @@ pub fn Bench.undo(edit self) {
   if @earlier_designs.pop() is some(earlier) { @design = earlier }
 }
 
+// Whether there's a wire, a win or a step that can be undone.
+pub fn Bench.has_work(self) -> Bool {
+  @design.wire_count() > 0 or @winner is not none or not @earlier_designs.is_empty()
+}
+
 // A design that wins is recorded, and one that doesn't takes no earlier win away.
 pub fn Bench.submit(edit self) {
   claim @winner == if wins(@design) { some(@design) } else { old @winner }

@@ -191,14 +191,36 @@ fn quits_after(keys: Str) -> Bool {
 }
 
 test quits_after {
-  "q"             => true
-  "?q"            => true
-  "1q"            => false
-  "1qq"           => false
-  "1qy"           => true
-  "1q\x1by"       => false
-  "13j23\r\x1bcq" => false
-  "1\x1bjq"       => false
+  "q"                => true
+  "?q"               => true
+  "1q"               => false
+  "1qq"              => false
+  "1qy"              => true
+  "1q\x1by"          => false
+  "13j23\r\x1bcq"    => false
+  "1\x1bjq"          => false
+  "1uq"              => true
+  "cq"               => true
+  "1cq"              => false
+  "1c?q"             => false
+  "1cqy"             => true
+  "1cuuq"            => true
+  "13j23\r\x1buuuuq" => false
+}
+
+test "q asks about a table that was cleared, and undo then brings it back" {
+  var player = Player.at(1)
+  expect player.press("13j23cq").contains("Leave the summer school?")
+
+  restored = player.press("{escape}u")
+  expect restored.contains("Wires: 4") and restored.contains("Every fault has its own alarms.")
+  expect not player.session.has_quit()
+}
+
+test "q asks when every table is empty, and the undo steps are in another mission" {
+  var player = Player.at(each(1..=10))
+  expect player.press("11{escape}j{enter}q").contains("Leave the summer school?")
+  expect not player.session.has_quit()
 }
 
 test "q works in a terminal that's too small" {

@@ -19,7 +19,7 @@ Each row of the table is a check, and each column is a bit. A check sounds its a
 | `t` | Show a tip, and then `s` shows a solution |
 | `?`, Esc, `q` | Help, back, quit |
 
-`q` asks first if any mission has a wire, a win or a step that can be undone.
+`q` asks first if any mission has a wire, a win or a step that can be undone. When a flight ends by itself, its verdict ignores Enter for half a second, so that a late skip doesn't dismiss it.
 
 To win the first mission, press Enter, `1`, `3`, `j`, `2`, `3` and Enter.
 

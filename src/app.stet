@@ -81,9 +81,16 @@ pub fn App.launch(edit self) {
   @screen = :flight(Playback.new(trip))
 }
 
+// Skips to the verdict, or moves on from it unless it has only just appeared by itself.
+pub fn App.skip_or_continue(edit self, now: Duration) {
+  :flight(playback) = edit @screen else panic("only a flight can be skipped")
+  if not playback.is_over() { return playback.finish() }
+  if not playback.holds_verdict(now) { @continue_after_flight() }
+}
+
 // A rejected design goes back to the bench. A win leads to the next mission, or after the last one
 // to the menu.
-pub fn App.continue_after_flight(edit self) {
+fn App.continue_after_flight(edit self) {
   if verdict.first_flaw(@bench().design) is not none {
     @screen = :bench
   } else if @current + 1 < missions.size {

@@ -30,7 +30,9 @@ pub fn show(edit playback: Playback) {
     if ui.is_pressed(:right) or ui.is_pressed(:char('l')) { playback.inspect(1) }
   } else {
     look.key_bar([("Enter", "skip ahead"), ("Esc", "back to the table")])
-    if ui.every("word", flight_time / playback.flight.passages.size) { playback.advance() }
+    if ui.every("word", flight_time / playback.flight.passages.size) {
+      playback.advance(ui.elapsed())
+    }
   }
 }
 

@@ -194,6 +194,8 @@ test "the screen is true as each word arrives, and the verdict waits for the las
     screen = launch.player.press("")
   }
 
+  // Enter doesn't lead on until the verdict has had its half second.
+  launch.player.session.advance(501ms)
   launch.expect_ending(screen, number)
 }
 

@@ -36,6 +36,23 @@ test "Ctrl-C doesn't ask, though there's work to lose" {
   expect main() == 130 and not Stdout.out.contains("Leave the summer school?")
 }
 
+// Whether the real event loop opens mission 2 at an Enter that comes this long after a winning
+// launch. Its flight ends by itself after 3.9 seconds.
+fn continues_after(wait: Duration) -> Bool {
+  run_as_written()
+  Stdin.after(1s, "\r13j23\r")
+  Stdin.after(1s + wait, "\r")
+  Stdin.after(10s, "\x03")
+  expect main() == 130 and Stdout.out.contains("MISSION WON")
+  Stdout.out.contains("star tracker")
+}
+
+test continues_after {
+  4.0s => false
+  4.3s => false
+  4.5s => true
+}
+
 test "the terminal is put back after SIGTERM" {
   run_as_written()  // If the signal were lost, the program would rightly keep running.
   Signals.after(1s, :term)

@@ -3,11 +3,16 @@ import ./flight { Flight, Passage }
 import ./memory { Fault }
 import ./verdict { Flaw }
 
+// How long the verdict stays, whatever Enter does, after a flight ends by itself.
+const verdict_hold = 500ms
+
 // The flight has at least one word, and the first has arrived from the start.
 pub type Playback {
   pub readonly flight: Flight,
   pub readonly arrived: Size = 1,
   pub readonly inspected: Size = 0,
+  // When the last word arrived by itself, as a time since the game began. A skip doesn't set it.
+  pub readonly ended_at: Duration? = none,
 }
   // The word on view is one that has arrived.
   claim @inspected < @arrived <= @flight.passages.size
@@ -25,9 +30,18 @@ pub fn Playback.is_over(self) -> Bool { @arrived == @flight.passages.size }
 
 pub fn Playback.passage(self) -> Passage { @flight.passages[@inspected] }
 
+// An Enter at this time was probably meant to skip the flight, and came just too late.
+pub fn Playback.holds_verdict(self, now: Duration) -> Bool {
+  @ended_at is some(ending) and now - ending <= verdict_hold
+}
+
 // Lets the next word arrive.
-pub fn Playback.advance(edit self) {
-  if @arrived + 1 >= @flight.passages.size { return @finish() }
+pub fn Playback.advance(edit self, now: Duration) {
+  if @arrived + 1 >= @flight.passages.size {
+    @ended_at = now
+    return @finish()
+  }
+
   @inspected = @arrived
   @arrived += 1
 }

@@ -10,7 +10,7 @@ test "the words arrive one at a time, and the newest is on view" {
   var playback = playback_of("x.x .xx")
   for word in 0..5 {
     expect playback.inspected == word and not playback.is_over()
-    playback.advance()
+    playback.advance(word * 100ms)
   }
 
   expect playback.inspected == 5 and playback.is_over()

@@ -27,6 +27,22 @@ pub fn Player.press(edit self, keys: Str) -> Text {
   @frame().text()
 }
 
+// Returns the text on the screen once this long has passed, and then these keys are pressed.
+pub fn Player.press_after(edit self, wait: Duration, keys: Str) -> Text {
+  @session.advance(wait)
+  @press(keys)
+}
+
+// Lets a flight play, and returns the screen at the moment when its verdict shows.
+pub fn Player.watch_flight(edit self) -> Text {
+  var screen = @press("")
+  while not screen.contains("MISSION WON") and not screen.contains("DESIGN REJECTED") {
+    screen = @press_after(@session.next_timeout() else panic("the flight has stopped"), "")
+  }
+
+  screen
+}
+
 // For each row of the screen, the text in a wanted style, without its spaces.
 pub fn Player.text_in(edit self, is_wanted: fn(Style) -> Bool) -> List<Text> {
   @frame().runs().map(row => {

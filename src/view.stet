@@ -60,9 +60,6 @@ fn show_flight(edit app: App) {
   mission_title(app)
   :flight(playback) = edit app.screen else panic("only a flight is shown as one")
   flight_view.show(edit playback)
-  if ui.is_pressed(:enter) {
-    if playback.is_over() { app.continue_after_flight() } else { playback.finish() }
-  }
-
+  if ui.is_pressed(:enter) { app.skip_or_continue(ui.elapsed()) }
   if ui.is_pressed(:escape) { app.screen = :bench }
 }

@@ -35,6 +35,9 @@ fn main() {
   wait_for(terminal, edit screen, "DESIGN REJECTED")
   wait_for(terminal, edit screen, "Missed: a flip of bit 3 sounds no alarm.")
 
+  // Enter continues only once the verdict has had its half second.
+  _ = tasks.sleep(600ms)
+
   // Wiring bit 3 to both checks wins.
   terminal.add("\r3k3\r\r".bytes)
   wait_for(terminal, edit screen, "MISSION WON")

@@ -59,9 +59,10 @@ The proofs stop at the game's state. They don't cover what's drawn from it, or w
 - That what's right is green and what's wrong is red, and which faults and bits are highlighted.
 - That a mission stays won when you move on from its flight.
 - The order of the faults, and so which flaw is named and which of two alike faults is blamed.
+- That six of the seven tables that follow mission 9's tip win.
 - The menu, the briefings, the dialogs, quitting and small terminals. The tests win all ten missions from the keyboard, and test/run.stet plays the first in the built program.
 
-Except in working out a launch, an index or a sum that isn't proved safe is checked at run time. Nothing checks that the colors are easy to read in your terminal, or that the briefings and tips give good advice.
+Except in working out a launch, an index or a sum that isn't proved safe is checked at run time. Nothing checks that the colors are easy to read in your terminal, or that the briefings and the other tips give good advice.
 
 ## The code
 | In src/ | What it has |

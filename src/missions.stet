@@ -92,7 +92,8 @@ pub const missions: List<Mission> = [
   Mission {
     title: "Glancing Blow",
     briefing: "A particle that comes in at an angle can flip two neighboring bits at once. "
-      + "A check that watches both counts two flips, which is even, and stays quiet.",
+      + "A check that watches both counts two flips, which is even, and stays quiet. "
+      + "The order of the columns matters now.",
     tip: "A double flip sounds the alarms on which its two columns differ. Start with four bits "
       + "that have one wire each, and see which sets are left.",
     rules: Rules { bits: 5, checks: 4, has_double_flips: true },
@@ -112,7 +113,7 @@ pub const missions: List<Mission> = [
   Mission {
     title: "Solar Flare",
     briefing: "The Sun is waking up. Four checks can make 15 sets of alarms, and you need 13 of "
-      + "them. The order of the columns matters now.",
+      + "them.",
     tip: "Work from left to right. Each new column uses up two sets of alarms: its own, and its "
       + "difference from the column before.",
     rules: Rules { bits: 7, checks: 4, has_double_flips: true, max_wires: 12 },
@@ -123,8 +124,9 @@ pub const missions: List<Mission> = [
     title: "Van Allen Belt",
     briefing: "Nothing is safe here. The check bits lie right after the data in memory, and any "
       + "bit or any two neighbors can flip, even bit 5 with check bit A.",
-    tip: "The check bits already use A, B, A+B, B+C and so on. Give each data bit two checks "
-      + "that aren't next to each other.",
+    tip: "The check bits already use A, B, A+B, B+C and so on. Give each data bit its own two "
+      + "checks that aren't next to each other. Order matters: let no two neighbors share a check, "
+      + "not even bit 5 and check bit A.",
     rules: Rules {
       bits: 5,
       checks: 5,

@@ -270,6 +270,62 @@ test "each mission shows its own briefing and its own tip, in full" {
   expect text_between(player.press("t"), 12, 68).contains(missions[position].tip)
 }
 
+fn briefing_shown(mission: Int) -> Text {
+  panel = screen_after("", mission).lines()[2..10].join("\n")
+  text_between(panel, 38, 80)
+}
+
+test "mission 6 is the one that says that the order of the columns matters" {
+  expect briefing_shown(6).ends_with("and stays quiet. The order of the columns matters now.")
+  expect briefing_shown(8).ends_with("and you need 13 of them.")
+}
+
+test "mission 9's tip says how to order the columns" {
+  expect text_between(screen_after("t", mission: 9), 12, 68).contains(
+    "The check bits already use A, B, A+B, B+C and so on. Give each data bit its own two checks "
+      + "that aren't next to each other. Order matters: let no two neighbors share a check, not even "
+      + "bit 5 and check bit A."
+  )
+}
+
+// Every table that follows mission 9's tip, as the two checks that each bit is wired to.
+fn tables_that_follow_the_tip() -> List<List<Text>> {
+  pairs: List<Text> = ["AC", "AD", "AE", "BD", "BE", "CE"]
+  var tables: List<List<Text>> = [[]]
+  for _ in 0..5 {
+    tables = tables.flat_map(columns => {
+      neighbor = columns.last() else ""
+      pairs
+        .filter(pair => not columns.has(pair) and not pair.bytes.any(check => neighbor.has(check)))
+        .map(pair => columns + [pair])
+    })
+  }
+
+  tables.filter(columns => not columns[4].has('A'))
+}
+
+// The screen that ends this table's flight in mission 9.
+fn ending_for(columns: [Text]) -> Text {
+  rows = "ABCDE".bytes.map(
+    check => columns.map(pair => if pair.has(check) { "x" } else { "." }).join("")
+  )
+  var player = Player.at(9)
+  expect player.press(keys_for(rows.join(" "))).contains("Wires: 10/12")
+  unwrapped(rows_of(player.press(enter + enter)))
+}
+
+test "six of the seven tables that follow mission 9's tip win" {
+  tables = tables_that_follow_the_tip()
+  winners = tables.filter(columns => ending_for(columns).contains("MISSION WON"))
+  expect tables.size == 7 and winners.size == 6
+  expect winners.has(["AC", "BD", "CE", "AD", "BE"])
+
+  loser: List<Text> = ["AE", "BD", "CE", "AD", "BE"]
+  expect tables.has(loser) and ending_for(loser).contains("DESIGN REJECTED")
+  expect ending_for(loser)
+    .contains("Alike: the double flip 1+2 and the double flip 4+5 both sound alarms A, B, D and E.")
+}
+
 test "a tip leads to the known solution, which leaves the player's design alone" {
   var player = Player.at(each(1..=10))
   expect player.press("1t").contains("Your instructor says")

@@ -6,6 +6,8 @@ A terminal puzzle in ten missions. You wire a table of parity checks so that eve
 
 It needs a UTF-8 terminal of at least 80 by 24. Nothing is saved, and every mission is open from the start.
 
+The colors are chosen for a dark background. `NO_COLOR=1` turns them off, and loses no information.
+
 ## Playing
 Each row of the table is a check, and each column is a bit. A check sounds its alarm when an odd number of the bits that it watches have flipped. Below the table, each fault is marked `ok`, `missed`, or `= 2` if it looks like fault 2. Make them all `ok`.
 
@@ -56,7 +58,7 @@ The proofs stop at the game's state. They don't cover what's drawn from it, or w
 - That the missions have the terms in the table above. The proofs take the terms as given, so one test repeats the table, and another fills each mission's table from the keyboard until its limits stop it.
 - The wiring screen: its table, gauges, lamps, marks, verdict and refusals, and moving, undoing and clearing. In all ten missions, they're compared after each key with a plain model, src/model.tests, which calls none of the game's code.
 - The flight's screen, against the same model: the message, the word on view, the verdict and the number of garbled letters that it shows. A rejection ends on a word that its flaw ruined.
-- That what's right is green and what's wrong is red, and which faults and bits are highlighted.
+- That what's right is green and what's wrong is red, and which faults and bits are highlighted. That `NO_COLOR=1` takes the wiring screen's colors away, and leaves its text and highlights.
 - That a mission stays won when you move on from its flight.
 - The order of the faults, and so which flaw is named and which of two alike faults is blamed.
 - That six of the seven tables that follow mission 9's tip win.

@@ -2,6 +2,7 @@
 import sockets { FakeSignals }
 import system { FakeEnv, FakeLog, FakeStdin, FakeStdout }
 import unix { FakeTerminal }
+import extra/tui { Run, Style }
 
 with Env = FakeEnv.new(),
   Log = FakeLog.new(),
@@ -63,4 +64,34 @@ test "the terminal is put back after SIGTERM" {
 test "it says so if there's no terminal" {
   Terminal.attached = false
   expect main() == 1 and Log.lines.any(line => line.contains("can't use the terminal"))
+}
+
+// What the program draws for a table that has faults of every mark.
+fn wiring_screen() -> List<Run> {
+  Stdout.out.clear()
+  Stdin.after(1s, "jjjjj\r1j23")
+  Stdin.after(2s, "\x03")
+  expect main() == 130
+
+  // The terminal's own screen comes back at the end, so stop before that.
+  var pane = tui.Pane.new(80, 24, 0)
+  _ = pane.push(Stdout.out.cut_bytes("\x1b[?1049l").0)
+  pane.frame(0).runs().flat_map(row => row)
+}
+
+fn text_in(runs: [Run], is_wanted: fn(Style) -> Bool) -> Text {
+  runs.filter(run => is_wanted(run.style)).map(run => run.text).join("")
+}
+
+test "NO_COLOR turns the colors off, and leaves the text and the highlights" {
+  run_as_written()
+  Env.vars["TERM"] = "xterm-256color"
+  colored = wiring_screen()
+  Env.vars["NO_COLOR"] = "1"
+  plain = wiring_screen()
+
+  expect text_in(colored, style => style.color != Style {}.color).contains("missed")
+  expect text_in(plain, style => style.color != Style {}.color) == ""
+  expect text_in(plain, _ => true) == text_in(colored, _ => true)
+  expect text_in(plain, style => style.reverse) == text_in(colored, style => style.reverse)
 }

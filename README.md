@@ -52,6 +52,8 @@ To win the first mission, press Enter, `1`, `3`, `j`, `2`, `3` and Enter.
 - A rejected design garbles any message that has a full word for each listed fault. Every mission's message is that long.
 - Working out a launch can't crash, though showing it is only tested. It flies the chosen mission's design and message, so the message survives exactly when that design wins. It records a win for that mission alone, and takes none away.
 - A flight's count of garbled letters is the number that differ from those that were sent.
+- A request to quit brings up the question if any mission has a wire, a win or a step that can be undone, and changes none of those. Otherwise it quits at once.
+- A flight that ends by itself records when. Asking to continue within half a second of that time changes nothing, and asking later, or after a skip, leaves the verdict. Skipping or continuing never costs a table, an undo step or a win.
 
 ## What's only tested
 The proofs stop at the game's state. They don't cover what's drawn from it, or which key does what.
@@ -59,7 +61,7 @@ The proofs stop at the game's state. They don't cover what's drawn from it, or w
 - The wiring screen: its table, gauges, lamps, marks, verdict and refusals, and moving, undoing and clearing. In all ten missions, they're compared after each key with a plain model, src/model.tests, which calls none of the game's code.
 - The flight's screen, against the same model: the message, the word on view, the verdict and the number of garbled letters that it shows. A rejection ends on a word that its flaw ruined.
 - That what's right is green and what's wrong is red, and which faults and bits are highlighted. That `NO_COLOR=1` takes the wiring screen's colors away, and leaves its text and highlights.
-- That a mission stays won when you move on from its flight.
+- That `q` makes the request to quit, that Enter asks to skip or continue, and that the half second is measured by the real clock. That the other keys work during it.
 - The order of the faults, and so which flaw is named and which of two alike faults is blamed.
 - That six of the seven tables that follow mission 9's tip win.
 - The menu, the briefings, the dialogs, quitting and small terminals. The tests win all ten missions from the keyboard, and test/run.stet plays the first in the built program.

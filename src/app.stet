@@ -83,6 +83,21 @@ pub fn App.launch(edit self) {
 
 // Skips to the verdict, or moves on from it unless it has only just appeared by itself.
 pub fn App.skip_or_continue(edit self, now: Duration) {
+  // Within half a second of a flight's own ending, nothing at all changes. Otherwise a verdict is
+  // left at once, and a flight is skipped to a verdict that has no wait.
+  claim if old @screen is :flight(before) {
+    if before.ended_at is some(ending) and now - ending <= 500ms {
+      self == old self
+    } else if before.is_over() {
+      @screen is not :flight(_)
+    } else {
+      @screen is :flight(skipped) and skipped.is_over() and skipped.ended_at is none
+    }
+  }
+
+  // No Enter, early or late, costs a table, an undo step or a win.
+  claim @benches == old @benches
+
   :flight(playback) = edit @screen else panic("only a flight can be skipped")
   if not playback.is_over() { return playback.finish() }
   if not playback.holds_verdict(now) { @continue_after_flight() }

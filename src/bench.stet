@@ -86,6 +86,12 @@ pub fn Bench.undo(edit self) {
 
 // Whether there's a wire, a win or a step that can be undone.
 pub fn Bench.has_work(self) -> Bool {
+  claim result
+    == (@winner is not none
+      or @earlier_designs.size > 0
+      or any slot: Slot { @design.has_wire(slot) })
+
+  proof design.a_counted_wire_exists(@design)
   @design.wire_count() > 0 or @winner is not none or not @earlier_designs.is_empty()
 }
 

@@ -143,3 +143,13 @@ pub proof fn parity_is_linear(design: Design, a: Word, b: Word, check: Check) {
 pub proof fn sets_are_equal(a: Alarms, b: Alarms) {
   claim (a == b) == every check: Check { is_sounding(a, check) == is_sounding(b, check) }
 }
+
+pub proof fn a_counted_wire_exists(design: Design) {
+  claim if design.wire_count() > 0 {
+    any slot: Slot { design.has_wire(slot) }
+  }
+
+  if range_list(0, max_checks).first_where(check => design.rows[check] != 0) is some(check) {
+    prove design.has_wire(Slot { check, bit: design.rows[check].trailing_zeros() })
+  }
+}

@@ -31,6 +31,14 @@ pub fn show(edit app: App, dialog: Dialog) {
 
 // Quits at once, unless that would lose the player's work.
 pub fn request_quit(edit app: App) {
+  // Work in any mission, chosen or not, brings up the question and is all still there.
+  claim app.benches == old app.benches
+  claim if (old app.benches).any(bench => bench.has_work()) {
+    ui.quit never called and app.dialog == :quit
+  } else {
+    ui.quit called
+  }
+
   if app.has_work() { app.dialog = :quit } else { ui.quit() }
 }
 

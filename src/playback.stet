@@ -17,6 +17,9 @@ pub type Playback {
   // The word on view is one that has arrived.
   claim @inspected < @arrived <= @flight.passages.size
 
+  // Only a flight that's over can have ended by itself.
+  claim @ended_at is none or @is_over()
+
   // Watching a flight doesn't change how it went.
   claim every method { @flight == old @flight }
 
@@ -37,9 +40,12 @@ pub fn Playback.holds_verdict(self, now: Duration) -> Bool {
 
 // Lets the next word arrive.
 pub fn Playback.advance(edit self, now: Duration) {
+  claim @ended_at == if @is_over() { some(now) } else { none }
+
   if @arrived + 1 >= @flight.passages.size {
+    @finish()
     @ended_at = now
-    return @finish()
+    return
   }
 
   @inspected = @arrived
@@ -65,5 +71,7 @@ fn victim(flaw: Flaw) -> Fault {
 
 // Looks at a later or an earlier word, and wraps around at the ends of those that have arrived.
 pub fn Playback.inspect(edit self, steps: Int) {
+  claim @ended_at == old @ended_at
+
   @inspected = (@inspected + steps).floor_mod(@arrived)
 }

@@ -53,7 +53,7 @@ To win the first mission, press Enter, `1`, `3`, `j`, `2`, `3` and Enter.
 - Working out a launch can't crash, though showing it is only tested. It flies the chosen mission's design and message, so the message survives exactly when that design wins. It records a win for that mission alone, and takes none away.
 - A flight's count of garbled letters is the number that differ from those that were sent.
 - A request to quit brings up the question if any mission has a wire, a win or a step that can be undone, and changes none of those. Otherwise it quits at once.
-- A flight that ends by itself records when. Asking to continue within half a second of that time changes nothing, and asking later, or after a skip, leaves the verdict. Skipping or continuing never costs a table, an undo step or a win.
+- A flight that ends by itself records when. Asking to continue within half a second of that time changes nothing, and asking later, or after a skip, moves on. Skipping or continuing never costs a table, an undo step or a win.
 
 ## What's only tested
 The proofs stop at the game's state. They don't cover what's drawn from it, or which key does what.

@@ -14,12 +14,22 @@ None.
 8. All that a screen tells me about my design or its flight is true.
 9. `q` never throws away a wire, a win or a table that undo could bring back without asking me first.
 10. An Enter that comes within half a second of a flight's own ending leaves its verdict on the screen.
+11. A nudge's count is exact: no winner is nearer, and doing what the nudges say wins in just that many changes, none of them refused.
+12. Asking for a nudge never changes a table, an undo step or a win.
+13. I have a ★ exactly when I won that mission before it was helped.
 
 ## Other rules
 - A failing check bit is a flip of the check's stored parity bit, which sounds that check's alarm alone. It isn't a check that's stuck on or off.
 - The check bits lie right after the data bits in memory. So in a mission with both failing check bits and double flips, the last data bit can flip with check bit A, and A with B.
 - A wiring limit counts wires in the whole table, or on one check. A check's own check bit takes no wire. A wire that would pass a limit is refused when it's placed.
-- A mission is won by launching, and stays won whatever is done to its table afterward. Looking at the solution costs nothing.
+- A mission is won by launching, and stays won whatever is done to its table afterward.
+- A nudge counts the fewest toggles that turn the table into any winner within the mission's limits. The first `n` gives the count and a bit. A later `n` names the wire, and puts the cursor on it. On a winning table, `n` only says that it wins.
+- To choose the wire, keep the nearest winners that differ from the table in the fewest columns. Of all the wires in which any of those differs, take a removal before an addition, then the lowest bit, then the earliest check.
+- Each mission keeps its nudge until a toggle, clear or undo changes its table, and then the next `n` is a first one. A refusal takes the nudge's line while it shows, and `n` dismisses it. The sentence on the table's flaw always stays whole.
+- A nudge isn't an undo step, or work that `q` asks about. `n` works only on the wiring screen, with no dialog open. It answers within half a second for any table, and costs nothing when the game starts.
+- A mission is helped once a nudge has named one of its wires, or its solution has been shown, and stays helped until the program ends. The tip and a first `n` are free. The tip's box and the help say what costs the ★.
+- A mission that's first won after it was helped has a ☆, which the menu then explains. Nothing later changes either star, and both count for the menu's total and for graduating.
+- A first nudge says that the wire costs the ★ for just as long as the mission is neither helped nor won.
 - Any design can be launched, in any mission. Every word of the message is struck, by the listed faults in turn, so luck plays no part.
 - When two faults look alike, the satellite blames the one that's listed first. When no listed fault fits the alarms, it changes nothing.
 - A rejection shows the flaw of the first listed fault that has one, and a word that this flaw ruined.

@@ -1,5 +1,5 @@
 // The player's table of parity checks. A wire in the table makes a check watch a data bit.
-import ./memory { Cell, Check, Fault, Word, max_checks }
+import ./memory { Cell, Check, Fault, Word, max_bits, max_checks }
 import ./rules { Rules, Slot }
 
 // A check's row has a 1 for each data bit that the check is wired to.
@@ -121,6 +121,28 @@ pub fn Design.alarms_of(self, fault: Fault) -> Alarms {
   }
 
   @alarms(fault.flips())
+}
+
+// A table read downward. Each data bit's column is the alarms that a flip of it sounds.
+pub type Columns = [Alarms; max_bits]
+
+pub fn Design.columns(self) -> Columns {
+  var columns: Columns = [0; max_bits]
+  for bit in 0..max_bits { columns[bit] = @alarms_of(:single(:data_bit(bit))) }
+  columns
+}
+
+// Returns none if these columns would pass a wiring limit.
+pub fn Design.from_columns(rules: Rules, columns: Columns) -> Design? {
+  var design = Design.new(rules)
+  for bit in 0..rules.bits {
+    for check in 0..rules.checks {
+      if not is_sounding(columns[bit], check) { continue }
+      design.toggle(Slot { check, bit }) catch _ { return none }
+    }
+  }
+
+  design
 }
 
 proof fn parity_of_fault(design: Design, fault: Fault, check: Check) {

@@ -81,6 +81,80 @@ pub fn in_words(alarms: [Text]) -> Text {
   }
 }
 
+// A wire as its bit and its check, each counted from 0.
+type Wire = (Int, Int)
+
+// Whether a table wins within its limits. A nudge tries a great many tables, so here each column is
+// a number, with a binary digit for each check.
+fn is_winner(rules: Rules, columns: [Int]) -> Bool {
+  rows = List.filled_by(rules.checks, check => columns.sum(column => (column >> check) % 2))
+  if rules.max_wires is some(limit) and rows.sum() > limit { return false }
+  if rules.max_wires_per_check is some(limit) and rows.any(row => row > limit) { return false }
+
+  var cells = copy columns
+  if rules.has_failing_checks {
+    cells.append(List.filled_by(rules.checks, check => 1 << check))
+  }
+
+  var alarms = copy cells
+  if rules.has_double_flips {
+    for at in 1..cells.size { alarms.push(cells[at - 1] ^ cells[at]) }
+  }
+
+  alarms.all(set => set != 0 and alarms.count(other => other == set) == 1)
+}
+
+// Every way to win by toggling just this many of the wires.
+fn ways_to_win(
+  rules: Rules,
+  edit columns: List<Int>,
+  wires: [Wire],
+  count: Int,
+) -> List<List<Wire>> {
+  if count == 0 {
+    return if is_winner(rules, columns) { [[]] } else { [] }
+  }
+
+  var ways = List<List<Wire>>()
+  for at, (bit, check) in wires {
+    columns[bit] ^= 1 << check
+    for way in ways_to_win(rules, edit columns, wires[at + 1..], count - 1) {
+      ways.push(way + [(bit, check)])
+    }
+
+    columns[bit] ^= 1 << check
+  }
+
+  ways
+}
+
+pub data Advice { count: Int, is_addition: Bool, bit: Int, check: Int }
+
+// Tries every single change, then every two, and so on, so it's slow for a large table that's far
+// from winning. Returns none if no other table wins.
+pub fn Model.advice(self) -> Advice? {
+  var wires = List<Wire>(), columns = List.filled(@rules.bits, 0)
+  for bit, bit_name in @bits() {
+    for check, check_name in @checks() {
+      wires.push((bit, check))
+      if @has_wire(check_name, bit_name) { columns[bit] += 1 << check }
+    }
+  }
+
+  for count in 1..=wires.size {
+    ways = ways_to_win(@rules, edit columns, wires, count)
+    fewest = ways.map(way => column_count(way)).min() else continue
+    differing = ways.filter(way => column_count(way) == fewest).flat_map(way => way)
+    removals = differing.filter(((bit, check)) => @has_wire(check_names[check], bit_names[bit]))
+    (bit, check) = removals.min() else differing.min() else panic("a way has a wire")
+    return Advice { count, is_addition: removals.is_empty(), bit, check }
+  }
+
+  none
+}
+
+fn column_count(way: [Wire]) -> Int { Set.of(way.map(wire => wire.0)).size }
+
 // What happened to one word. Each stage of it is the cells that are set.
 pub data Trip {
   stored: List<Text>,

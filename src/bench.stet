@@ -1,14 +1,20 @@
-// The player's work on one mission: a design, a cursor in it, and the steps that can be undone.
+// The player's work on one mission: a design, a cursor in it, a nudge, and the steps to undo.
 import ./design { Design, Refusal }
 import ./memory { Bit }
+import ./nearest { Route }
 import ./rules { Rules, Slot }
 import ./verdict { wins }
+
+// A first nudge gives away only its route's bit, and a second its wire.
+pub type Nudge = already_wins | bit(Route) | wire(Route)
 
 pub type Bench {
   pub readonly design: Design,
   pub readonly cursor: Slot,
   // Why the last toggle did nothing, until the player does something else.
   pub readonly refusal: Refusal? = none,
+  // The latest answer to a request for a nudge, until the design changes.
+  pub readonly nudge: Nudge? = none,
   // The latest design that won this mission.
   pub readonly winner: Design? = none,
   earlier_designs: List<Design> = [],
@@ -58,6 +64,7 @@ pub fn Bench.toggle(edit self) {
   }
 
   @refusal = none
+  @nudge = none
   @earlier_designs.push(before)
 }
 
@@ -77,11 +84,30 @@ pub fn Bench.clear(edit self) {
   if @design.wire_count() == 0 { return }
   @earlier_designs.push(@design)
   @design = Design.new(@design.rules)
+  @nudge = none
 }
 
 pub fn Bench.undo(edit self) {
   @refusal = none
-  if @earlier_designs.pop() is some(earlier) { @design = earlier }
+  @design = @earlier_designs.pop() else return
+  @nudge = none
+}
+
+pub fn Bench.ask_for_nudge(edit self) {
+  @refusal = none
+  match @nudge {
+    none => @nudge = first_nudge(@design)
+    some(:already_wins) => {}
+    some(:bit(route) | :wire(route)) => {
+      @nudge = :wire(route)
+      @cursor = route.slot()
+    }
+  }
+}
+
+fn first_nudge(design: Design) -> Nudge {
+  if verdict.first_flaw(design) is none { return :already_wins }
+  :bit(nearest.best_route(design) else panic("every mission can be won"))
 }
 
 // Whether there's a wire, a win or a step that can be undone.

@@ -11,6 +11,18 @@ import ./wording
 
 const faults_per_column = 7
 
+const key_actions = [
+  ("←↑↓→", "move"),
+  ("Space", "wire"),
+  ("Enter", "launch"),
+  ("u", "undo"),
+  ("c", "clear"),
+  ("n", "nudge"),
+  ("t", "tip"),
+  ("?", "help"),
+  ("Esc", "menu"),
+]
+
 pub fn show(edit bench: Bench, briefing: Str) {
   // No key on this screen changes the mission's terms, or gives or takes away a win.
   claim bench.design.rules == old bench.design.rules and bench.winner == old bench.winner
@@ -27,16 +39,7 @@ pub fn show(edit bench: Bench, briefing: Str) {
 
   fault_list(bench.design, Cell.data_bit(bench.cursor.bit))
   ui.column(height: :fill, padding: (1, 0), () => status(bench))
-  look.key_bar([
-    ("←↑↓→", "move"),
-    ("Space", "wire"),
-    ("Enter", "launch"),
-    ("u", "undo"),
-    ("c", "clear"),
-    ("t", "tip"),
-    ("?", "help"),
-    ("Esc", "menu"),
-  ])
+  look.key_bar(key_actions, is_tight: true)
   handle_keys(edit bench)
 }
 
@@ -48,6 +51,7 @@ fn handle_keys(edit bench: Bench) {
   if ui.is_pressed(:char(' ')) { bench.toggle() }
   if ui.is_pressed(:char('u')) { bench.undo() }
   if ui.is_pressed(:char('c')) { bench.clear() }
+  if ui.is_pressed(:char('n')) { bench.ask_for_nudge() }
   for bit in 0..bench.design.rules.bits {
     if ui.is_pressed(:char(Char(u8('1' + bit)))) { bench.toggle_bit(bit) }
   }
@@ -129,5 +133,7 @@ fn status(bench: Bench) {
 
   if bench.refusal is some(refusal) {
     ui.text(wording.explain_refusal(refusal), style: look.warning)
+  } else if bench.nudge is some(nudge) {
+    ui.text(wording.explain_nudge(nudge), style: look.accent)
   }
 }

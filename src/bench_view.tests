@@ -1,7 +1,7 @@
 // These tests compare all that the wiring screen says about a design with the plain model.
 import ./missions { missions }
-import ./model { Model }
-import ./player { Player, down, keys_for, left, right, rows_of, unwrapped, up }
+import ./model { Advice, Model }
+import ./player { Player, down, enter, escape, keys_for, left, right, rows_of, unwrapped, up }
 
 // The keys that the model knows. Those that toggle come most often.
 const keys = "12345678 12345678 jjjkhluuc"
@@ -13,7 +13,11 @@ type Desk {
   column: Int = 0,
   earlier: List<Model> = [],
   refusal: Text = "",
+  // How often n has been pressed since the table last changed.
+  asks: Int = 0,
 }
+
+fn Desk.advice(self) -> Advice { @model.advice() else panic("every mission can be won") }
 
 fn Desk.press(edit self, key: u8) {
   before = copy @model
@@ -28,8 +32,15 @@ fn Desk.press(edit self, key: u8) {
     'h' => @column = (@column + rules.bits - 1) % rules.bits
     'c' => @model = Model { rules }
     'u' => {
-      if @earlier.pop() is some(model) { @model = model }
+      if @earlier.pop() is some(model) { (@model, @asks) = (model, 0) }
       return
+    }
+    'n' => {
+      @asks += 1
+      if @asks > 1 and @model.complaint() is not none {
+        advice = @advice()
+        (@row, @column) = (advice.check, advice.bit)
+      }
     }
     else => {
       if key != ' ' { @column = key - '1' }
@@ -38,7 +49,24 @@ fn Desk.press(edit self, key: u8) {
     }
   }
 
-  if @model != before { @earlier.push(before) }
+  if @model != before {
+    @earlier.push(before)
+    @asks = 0
+  }
+}
+
+// What follows the sentence on the table's flaw.
+fn Desk.last_line(self) -> Text {
+  if not @refusal.is_empty() or @asks == 0 { return @refusal }
+  if @model.complaint() is none { return "This table already wins." }
+
+  advice = @advice()
+  count = if advice.count == 1 { "1 change" } else { "{advice.count} changes" }
+  bit = @model.bits()[advice.bit]
+  if @asks == 1 { return "{count} from a win. Look at bit {bit}." }
+
+  action = if advice.is_addition { "Add a wire" } else { "Remove the wire" }
+  "{count} from a win. {action} from check {@model.checks()[advice.check]} to bit {bit}."
 }
 
 fn why_refused(model: Model) -> Str {
@@ -105,7 +133,7 @@ fn expect_screen(screen: Str, desk: Desk) {
   expect rows[12..19] == fault_rows(desk.model)
 
   status = desk.model.complaint() else "Every fault has its own alarms. Press Enter to launch."
-  expect unwrapped(rows[20..23]) == unwrapped([status, desk.refusal])
+  expect unwrapped(rows[20..23]) == unwrapped([status, desk.last_line()])
 }
 
 // Presses `setup` all at once, and then compares the screen after each of `steps`.
@@ -135,6 +163,18 @@ test "the screen is true after any keys" (
 ) {
   setup = if starts_solved { keys_for(missions[number - 1].solution_picture) } else { "" }
   expect_agreement(number, setup, choices.map(choice => keys[choice % keys.size]))
+}
+
+// The model is only quick enough for any table in the two smallest missions.
+test "the screen is true after any keys and nudges" (is_first: Bool, choices: Choices) {
+  with_nudges = "1234 jkhluuc nnnnnn"
+  steps = choices.map(choice => with_nudges[choice % with_nudges.size])
+  expect_agreement(if is_first { 1 } else { 3 }, "", steps)
+}
+
+test "in every mission, the screen is true while nudges mend a spoiled solution" {
+  number = each(1..=10)
+  expect_agreement(number, keys_for(missions[number - 1].solution_picture), "nn1j2nlnjn nn3n nn nn")
 }
 
 test "a refusal is explained until the next key that does something" {
@@ -170,4 +210,118 @@ test "ok is green, missed is red, and the faults that the cursor's bit is in sta
   expect player.text_in(style => style.color == :green)[12..15] == ["ok", "", ""]
   expect player.text_in(style => style.color == :red)[12..15] == ["", "missed", ""]
   expect player.text_in(style => style.reverse)[12..19] == ["3+4", "", "3", "", "", "", "2+3"]
+}
+
+test "the key bar has every key" {
+  var player = Player.at(1)
+  expect rows_of(player.press(""))[23]
+    == "←↑↓→ move Space wire Enter launch u undo c clear n nudge t tip ? help Esc menu"
+}
+
+// The line below the sentence on the table's flaw, or "" if that has no nudge.
+fn nudge_on(screen: Str) -> Text {
+  rows_of(screen).first_where(row => row.contains("from a win") or row.contains("already wins"))
+    else ""
+}
+
+// Presses n, n and Space until the table wins, and lists the changes, as in "-A5 +C1".
+fn follow_nudges(edit player: Player, count: Int) -> Text {
+  var changes = List<Text>()
+  for to_go in reverse 1..=count {
+    distance = if to_go == 1 { "1 change from a win. " } else { "{to_go} changes from a win. " }
+    expect nudge_on(player.press("n")).starts_with(distance)
+    changes.push(
+      nudge_on(player.press("n"))
+        .replace("{distance}Add a wire from check ", "+")
+        .replace("{distance}Remove the wire from check ", "-")
+        .replace(" to bit ", "")
+        .trim_suffix(".")
+    )
+    expect nudge_on(player.press(" ")) == "" and player.app.bench().refusal is none
+  }
+
+  expect nudge_on(player.press("n")) == "This table already wins."
+  changes.join(" ")
+}
+
+fn nudges_from(mission: Int, columns: Str, count: Int) -> Text {
+  var player = Player.at(mission)
+  _ = player.wire(columns)
+  follow_nudges(edit player, count)
+}
+
+test nudges_from {
+  1, "", 4                              => "+A1 +A2 +B1 +B3"
+  4, "A, B, C, D, ABC, ABD, AB", 4      => "-A5 -A6 +A8 +C1"
+  8, "A, B, C, D, AC, BD", 3            => "+C2 +A7 +B7"
+  10, "AC, BD, CE, AD, BE, ADE, BCD", 3 => "+B3 +C8 +E8"
+}
+
+test "the far tables of mission 10 get exact nudges too" {
+  expect nudges_from(10, "ABCDE, ABCDE, ABCDE, ABCDE", 16)
+    == "-A1 -B1 -B2 -C2 -D2 -B4 -A3 -E3 +A5 +D5 +B6 +E6 +A7 +C7 +B8 +D8"
+  expect nudges_from(10, "", 18).count("+") == 18
+}
+
+test "a mission keeps its own nudge through moving, dialogs, a flight and the menu" {
+  var player = Player.at(8)
+  _ = player.wire("A, B, C, D, AC, BD")
+  named = player.press("nn")
+  expect nudge_on(named) == "3 changes from a win. Add a wire from check C to bit 2."
+
+  _ = player.press("jl?{escape}t{escape}q{escape}{enter}{enter}{enter}{escape}")
+  other = player.press("jjj{enter}")
+  expect other.contains("Mission 1:") and nudge_on(other) == ""
+
+  back = player.press("{escape}kkk{enter}")
+  expect nudge_on(back) == nudge_on(named) and back != named
+  expect player.press("n") == named and player.app.bench().cursor == Slot { check: 2, bit: 1 }
+}
+
+test "a refusal takes the nudge's line only while it shows, and doesn't start the nudge again" {
+  var player = Player.at(4)
+  expect player.wire("A, B, C, D, ABC, ABD, AB").contains("Wires: 12/12")
+  first = nudge_on(player.press("n"))
+  expect first.starts_with("4 changes from a win. Look at bit 5.")
+
+  refused = player.press("8")
+  expect refused.contains("You're out of wire.") and nudge_on(refused) == ""
+  expect nudge_on(player.press("l")) == first
+
+  second = player.press("8n")
+  expect nudge_on(second) == "4 changes from a win. Remove the wire from check A to bit 5."
+  expect not second.contains("You're out of wire.")
+}
+
+test "a flaw that takes two rows leaves room for a nudge" {
+  var player = Player.at(10)
+  rows = rows_of(player.press("j12j12j13j13j12{each("n", "nn")}"))
+  expect unwrapped(rows[20..22])
+    == "Alike: a flip of bit 1 and the double flip 2+3 both sound alarms A, B, C, D and E."
+  expect rows[22].contains("changes from a win.") and not rows[22].contains("…")
+}
+
+test "a nudge isn't a step to undo, and a key that leaves the table alone leaves the nudge" {
+  var player = Player.at(1)
+  undone = player.press("1nnu")
+  expect undone.contains("Wires: 0") and nudge_on(undone) == ""
+
+  first = player.press("n")
+  expect player.press(each("u", "c", "8")) == first
+}
+
+test "n does nothing on the menu, in a flight or in a dialog" {
+  var player = Player.at(1)
+  screen = player.press(each(escape, enter, enter + enter, "?", "t", "ts", "1q"))
+  before = copy player.app
+  expect player.press("nn") == screen and player.app == before
+}
+
+test "n does nothing in a terminal that's too small" {
+  var player = Player.at(1)
+  before = player.press("")
+  player.session.resize(each((79, 24), (80, 23)))
+  _ = player.press("nn")
+  player.session.resize((80, 24))
+  expect player.press("") == before
 }

@@ -25,9 +25,10 @@ pub fn title_bar(title: Str, note: Str = "") {
   })
 }
 
-// Lists pairs of a key and what it does.
-pub fn key_bar(keys: [(Str, Str)]) {
-  line(keys.flat_map(((key, action)) => [run(" {key}", accent), run(" {action} ", faint)]))
+// Lists pairs of a key and what it does. A tight bar has one space between pairs, and not two.
+pub fn key_bar(keys: [(Str, Str)], is_tight: Bool = false) {
+  gap = if is_tight { "" } else { " " }
+  line(keys.flat_map(((key, action)) => [run(" {key}", accent), run(" {action}{gap}", faint)]))
 }
 
 // A lamp for each check, which shows its letter if its alarm is sounding.

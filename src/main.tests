@@ -21,7 +21,7 @@ test "q quits, and the terminal is put back" {
 
 test "q quits at once when there's nothing to undo" {
   run_as_written()
-  Stdin.after(1s, each("\r1uq", "\rcq"))
+  Stdin.after(1s, each("\r1uq", "\rcq", "\rnnq"))
   expect main() == 0 and not Stdout.out.contains("Leave the summer school?")
 }
 

@@ -71,6 +71,20 @@ pub fn keys_for(picture: Str) -> Text {
   keys
 }
 
+// The keys that wire columns such as "A, BC", from bit 1 on, and come back to the top row.
+pub fn Player.wire(edit self, columns: Str) -> Text {
+  var keys = ""
+  for check in "ABCDE".bytes[..@app.mission().rules.checks] {
+    for bit, column in columns.split(',').list() {
+      if column.has(check) { keys.add("{bit + 1}") }
+    }
+
+    keys.add("j")
+  }
+
+  @press(keys)
+}
+
 // A screen's rows, without their borders or padding.
 pub fn rows_of(screen: Str) -> List<Text> {
   screen.lines().map(row => row.replace("│", " ").words().list().join(" "))

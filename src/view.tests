@@ -355,6 +355,7 @@ test quits_after {
   "1\x1bjq"          => false
   "1uq"              => true
   "cq"               => true
+  "nnq"              => true
   "1cq"              => false
   "1c?q"             => false
   "1cqy"             => true

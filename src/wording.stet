@@ -1,6 +1,8 @@
 // Faults, alarms and flaws, in sentences for the player.
+import ./bench { Nudge }
 import ./design { Alarms, Design, Refusal, is_sounding }
 import ./memory { Cell, Fault, max_checks }
+import ./nearest { Route }
 import ./rules { Rules }
 import ./verdict { Flaw }
 
@@ -39,6 +41,21 @@ pub fn explain_flaw(design: Design, flaw: Flaw) -> Text {
 pub table explain_refusal(refusal: Refusal) -> Str {
   :out_of_wire   => "You're out of wire. Remove one before you add another."
   :check_is_full => "That check can't take another wire. Remove one from its row first."
+}
+
+pub fn explain_nudge(nudge: Nudge) -> Text {
+  match nudge {
+    :already_wins => "This table already wins."
+    :bit(route) => "{distance(route)} Look at {cell_name(:data_bit(route.bit))}."
+    :wire(route) => "{distance(route)} {first_change(route)}"
+  }
+}
+
+fn distance(route: Route) -> Text { "{route.changes.with_noun("change", "changes")} from a win." }
+
+fn first_change(route: Route) -> Text {
+  action = if route.is_addition { "Add a wire" } else { "Remove the wire" }
+  "{action} from check {Cell.check_bit(route.check).label()} to {cell_name(:data_bit(route.bit))}."
 }
 
 // What a mission adds to single flips of the data.

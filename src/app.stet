@@ -46,6 +46,11 @@ pub fn App.won_count(self) -> Size { @benches.count(bench => bench.winner is not
 // Nothing is saved, so this is what quitting would lose.
 pub fn App.has_work(self) -> Bool { @benches.any(bench => bench.has_work()) }
 
+pub fn App.show_solution(edit self) {
+  @bench().record_help()
+  @dialog = :solution
+}
+
 pub fn App.launch(edit self) {
   spec launched = (old self).bench().design
   spec message = missions[old @current].message

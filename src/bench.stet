@@ -8,6 +8,13 @@ import ./verdict { wins }
 // A first nudge gives away only its route's bit, and a second its wire.
 pub type Nudge = already_wins | bit(Route) | wire(Route)
 
+pub table Star | mark: Str | meaning: Str {
+  full         | "★"       | "won"
+  hollow       | "☆"       | "won with help"
+}
+
+pub fn Star.label(self) -> Text { "{@mark} {@meaning}" }
+
 pub type Bench {
   pub readonly design: Design,
   pub readonly cursor: Slot,
@@ -17,6 +24,10 @@ pub type Bench {
   pub readonly nudge: Nudge? = none,
   // The latest design that won this mission.
   pub readonly winner: Design? = none,
+  // The first win decides this for good.
+  pub readonly star: Star? = none,
+  // Whether a nudge has ever named a wire, or the solution has ever been shown.
+  pub readonly is_helped: Bool = false,
   earlier_designs: List<Design> = [],
 }
   // A mission counts as won only if a design has won it, under that mission's own rules.
@@ -101,6 +112,7 @@ pub fn Bench.ask_for_nudge(edit self) {
     some(:bit(route) | :wire(route)) => {
       @nudge = :wire(route)
       @cursor = route.slot()
+      @is_helped = true
     }
   }
 }
@@ -109,6 +121,11 @@ fn first_nudge(design: Design) -> Nudge {
   if verdict.first_flaw(design) is none { return :already_wins }
   :bit(nearest.best_route(design) else panic("every mission can be won"))
 }
+
+pub fn Bench.record_help(edit self) { @is_helped = true }
+
+// Whether help would now turn a future ★ into a ☆.
+pub fn Bench.is_star_at_stake(self) -> Bool { @star is none and not @is_helped }
 
 // Whether there's a wire, a win or a step that can be undone.
 pub fn Bench.has_work(self) -> Bool {
@@ -127,5 +144,9 @@ pub fn Bench.submit(edit self) {
   claim @design == old @design
 
   @refusal = none
-  if verdict.first_flaw(@design) is none { @winner = @design }
+  if verdict.first_flaw(@design) is not none { return }
+  @winner = @design
+  if @star is none {
+    @star = if @is_helped { :hollow } else { :full }
+  }
 }

@@ -56,7 +56,7 @@ fn help() {
 fn tip(edit app: App) {
   ui.text(app.mission().tip)
   look.key_bar([("s", "show a solution"), ("Esc", "close")])
-  if ui.is_pressed(:char('s')) { app.dialog = :solution }
+  if ui.is_pressed(:char('s')) { app.show_solution() }
 }
 
 fn solution(app: App) {

@@ -2,6 +2,7 @@
 import extra/term_ui as ui
 import extra/tui { Style }
 import ./app { App }
+import ./bench { Star }
 import ./look { line, run, solar_panel }
 import ./missions { missions }
 import ./wording
@@ -12,6 +13,10 @@ pub fn show(edit app: App) {
     ui.label("{"".pad_end(31)}Bits Checks  Complications", style: look.faint)
     for position in 0..missions.size { mission_row(app, position) }
   })
+
+  if app.benches.any(bench => bench.star == :hollow) {
+    ui.label("  {Star.hollow.label()}: a nudge named a wire, or the solution was shown")
+  }
 
   if app.won_count() == missions.size {
     ui.label("★ Every message came home. You've graduated! ★", style: look.warning, align: :center)
@@ -57,7 +62,7 @@ fn mission_row(app: App, position: Size) {
   mission = missions[position]
   is_chosen = position == app.current
   pointer = if is_chosen { ">" } else { " " }
-  star = if app.benches[position].winner is none { " " } else { "★" }
+  star = app.benches[position].star?.mark else " "
   number = "{position + 1}".pad_start(2)
   size = " {mission.rules.bits}     {mission.rules.checks}     "
   ui.label(

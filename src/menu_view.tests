@@ -21,3 +21,34 @@ test "the menu gives each mission's terms, and stars only those that were won" {
 
   expect not rows.any(row => row.contains("graduated"))
 }
+
+test "both stars count as won, and the menu explains the hollow one" {
+  var player = Player.at(1)
+  _ = player.press("ts{escape}")
+  _ = player.wire("A, B, AB")
+  _ = player.press("cu{enter}{enter}{enter}")
+  _ = player.wire("A, B, AB, C, AC, BC, ABC")
+  rows = rows_of(player.press("{enter}{enter}{escape}{escape}"))
+  expect rows[7].contains("Missions: 2 of 10 won")
+  expect rows[9..11] == ["1 ☆ First Light 3 2", "> 2 ★ Seven Sisters 7 3"]
+  expect rows[20] == "☆ won with help: a nudge named a wire, or the solution was shown"
+}
+
+test "the menu has no hollow star for help without a win, or help after one" {
+  var player = Player.at(1)
+  menu = player.press("13j23{enter}{escape}ts{escape}{escape}j{enter}nn{escape}")
+  expect menu.contains("1 of 10 won") and not menu.contains("☆")
+}
+
+test "a student who was helped in every mission graduates, and the menu still fits" {
+  var player = Player.at(1)
+  for _ in 0..10 {
+    solution = keys_for(player.app.mission().solution_picture)
+    _ = player.press("ts{escape}{solution}{enter}{enter}{enter}")
+  }
+
+  menu = player.press("")
+  expect menu.contains("10 of 10 won") and menu.contains("You've graduated!")
+  expect rows_of(menu)[9..19].all(row => row.contains("☆")) and menu.contains("☆ won with help")
+  expect menu.contains("q quit") and not menu.contains("…")
+}

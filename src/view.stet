@@ -40,11 +40,8 @@ fn show_screen(edit app: App) {
 
 fn mission_title(app: App) {
   // During a flight, the star would give the ending away.
-  is_starred = app.bench().winner is not none and app.screen is :bench
-  look.title_bar(
-    "Mission {app.current + 1}: {app.mission().title}",
-    if is_starred { "★ won" } else { "" },
-  )
+  note = if app.screen is :bench and app.bench().star is some(star) { star.label() } else { "" }
+  look.title_bar("Mission {app.current + 1}: {app.mission().title}", note)
 }
 
 fn show_bench(edit app: App) {

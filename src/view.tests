@@ -415,3 +415,34 @@ test "no keys win a mission without a winning design, or pass a wiring limit" (
     if bench.winner is some(winner) { expect verdict.first_flaw(winner) is none }
   }
 }
+
+// What mission 1's title bar says after these keys, in which W wires a winner from the top row
+// and L launches and comes back.
+fn title_after(keys: Str) -> Text {
+  screen = screen_after(keys.replace("W", "13j23j").replace("L", enter + enter + escape))
+  rows_of(screen)[0].trim_prefix("Mission 1: First Light").trim()
+}
+
+test title_after {
+  "WL"                       => "★ won"
+  "nWL"                      => "★ won"
+  "n1nuWL"                   => "★ won"
+  "WnnnL"                    => "★ won"
+  "tnn\x1bWL"                => "★ won"
+  "WLcnnts\x1bWL"            => "★ won"
+  "\x1bj\rnnts\x1b\x1bk\rWL" => "★ won"
+  "nn"                       => ""
+  "nnL"                      => ""
+  "nnWL"                     => "☆ won with help"
+  "LnnWL"                    => "☆ won with help"
+  "1nnuWL"                   => "☆ won with help"
+  "nn nn nn nn nL"           => "☆ won with help"
+  "Wts\x1bL"                 => "☆ won with help"
+  "ts\x1bWcuL"               => "☆ won with help"
+  "ts\x1bWLcWL"              => "☆ won with help"
+}
+
+test "a flight shows neither star" {
+  flight = screen_after("nn13j23{enter}")
+  expect not flight.contains("☆") and not flight.contains("★")
+}

@@ -134,6 +134,6 @@ fn status(bench: Bench) {
   if bench.refusal is some(refusal) {
     ui.text(wording.explain_refusal(refusal), style: look.warning)
   } else if bench.nudge is some(nudge) {
-    ui.text(wording.explain_nudge(nudge), style: look.accent)
+    ui.text(wording.explain_nudge(nudge, bench.is_star_at_stake()), style: look.accent)
   }
 }

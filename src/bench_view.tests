@@ -15,6 +15,7 @@ type Desk {
   refusal: Text = "",
   // How often n has been pressed since the table last changed.
   asks: Int = 0,
+  is_helped: Bool = false,
 }
 
 fn Desk.advice(self) -> Advice { @model.advice() else panic("every mission can be won") }
@@ -40,6 +41,7 @@ fn Desk.press(edit self, key: u8) {
       if @asks > 1 and @model.complaint() is not none {
         advice = @advice()
         (@row, @column) = (advice.check, advice.bit)
+        @is_helped = true
       }
     }
     else => {
@@ -63,7 +65,8 @@ fn Desk.last_line(self) -> Text {
   advice = @advice()
   count = if advice.count == 1 { "1 change" } else { "{advice.count} changes" }
   bit = @model.bits()[advice.bit]
-  if @asks == 1 { return "{count} from a win. Look at bit {bit}." }
+  price = if @is_helped { "" } else { " (n again: the wire, for a ☆)" }
+  if @asks == 1 { return "{count} from a win. Look at bit {bit}.{price}" }
 
   action = if advice.is_addition { "Add a wire" } else { "Remove the wire" }
   "{count} from a win. {action} from check {@model.checks()[advice.check]} to bit {bit}."
@@ -261,6 +264,44 @@ test "the far tables of mission 10 get exact nudges too" {
   expect nudges_from(10, "ABCDE, ABCDE, ABCDE, ABCDE", 16)
     == "-A1 -B1 -B2 -C2 -D2 -B4 -A3 -E3 +A5 +D5 +B6 +E6 +A7 +C7 +B8 +D8"
   expect nudges_from(10, "", 18).count("+") == 18
+}
+
+test "a student who follows the nudges is told the price once, and earns a hollow star" {
+  var player = Player.at(1)
+  expect nudge_on(player.press("n"))
+    == "4 changes from a win. Look at bit 1. (n again: the wire, for a ☆)"
+  expect nudge_on(player.press("n")) == "4 changes from a win. Add a wire from check A to bit 1."
+  expect nudge_on(player.press(" ")) == ""
+  expect nudge_on(player.press("n")) == "3 changes from a win. Look at bit 2."
+  expect follow_nudges(edit player, 3) == "+A2 +B1 +B3"
+  expect player.press(enter + enter).contains("MISSION WON")
+  expect player.press(escape).contains("☆ won with help")
+
+  menu = player.press(escape)
+  expect menu.contains("1 ☆  First Light") and menu.contains("1 of 10 won")
+}
+
+test "a first nudge and the tip are free, and help after a win has no price" {
+  var player = Player.at(1)
+  _ = player.wire("A, B")
+  expect nudge_on(player.press("n"))
+    == "2 changes from a win. Look at bit 3. (n again: the wire, for a ☆)"
+  expect player.press("3j3jnnt{escape}{enter}{enter}{escape}").contains("★ won")
+  expect nudge_on(player.press("cn")) == "4 changes from a win. Look at bit 1."
+
+  again = player.press("nts{escape}13j23{enter}{enter}")
+  expect again.contains("MISSION WON") and player.press(escape).contains("★ won")
+}
+
+test "a first nudge drops its price once the solution has been shown" {
+  var player = Player.at(1)
+  expect nudge_on(player.press("nts{escape}")) == "4 changes from a win. Look at bit 1."
+}
+
+test "n in the tip's box gives no nudge, and costs nothing" {
+  var player = Player.at(1)
+  expect nudge_on(player.press("tnn{escape}")) == ""
+  expect player.press("13j23{enter}{enter}{escape}").contains("★ won")
 }
 
 test "a mission keeps its own nudge through moving, dialogs, a flight and the menu" {

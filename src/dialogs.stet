@@ -4,6 +4,9 @@ import ./app { App, Dialog }
 import ./bench_view
 import ./look
 
+const price_of_help = "The tip and a first n are free. Before you've won, a second n or the "
+  + "solution costs the mission's ★, and a win then earns a ☆."
+
 const how_to_play = [
   "Each row of the table is a check, and each column is a bit of data. A wire (●) makes a check "
     + "watch a bit. The check's alarm sounds when an odd number of the bits it watches have flipped.",
@@ -13,6 +16,8 @@ const how_to_play = [
     + "and \"= 2\" that fault 2 sounds the same ones. Make every fault \"ok\", and launch.",
   "Move with the arrows or h j k l. Space toggles a wire, and 1 to 8 toggle that bit in the "
     + "cursor's row. q quits.",
+  "Stuck? n says how far you are from a win, and which bit to look at. A second n names the wire. "
+    + price_of_help,
 ]
 
 pub fn show(edit app: App, dialog: Dialog) {
@@ -55,6 +60,7 @@ fn help() {
 
 fn tip(edit app: App) {
   ui.text(app.mission().tip)
+  ui.text(price_of_help, style: look.warning)
   look.key_bar([("s", "show a solution"), ("Esc", "close")])
   if ui.is_pressed(:char('s')) { app.show_solution() }
 }

@@ -270,6 +270,17 @@ test "each mission shows its own briefing and its own tip, in full" {
   expect text_between(player.press("t"), 12, 68).contains(missions[position].tip)
 }
 
+test "the help and every tip's box say what costs the star, and fit on the screen" {
+  (key, first, end) = each(("?", 4, 76), ("t", 12, 68))
+  screen = screen_after(key, mission: each(1..=10))
+  expect text_between(screen, first, end).contains(
+    "The tip and a first n are free. Before you've won, a second n or the solution costs the "
+      + "mission's ★, and a win then earns a ☆."
+  )
+
+  expect screen.contains("Esc close") and not screen.contains("…")
+}
+
 fn briefing_shown(mission: Int) -> Text {
   panel = screen_after("", mission).lines()[2..10].join("\n")
   text_between(panel, 38, 80)

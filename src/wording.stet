@@ -43,10 +43,11 @@ pub table explain_refusal(refusal: Refusal) -> Str {
   :check_is_full => "That check can't take another wire. Remove one from its row first."
 }
 
-pub fn explain_nudge(nudge: Nudge) -> Text {
+pub fn explain_nudge(nudge: Nudge, is_star_at_stake: Bool) -> Text {
+  price = if is_star_at_stake { " (n again: the wire, for a ☆)" } else { "" }
   match nudge {
     :already_wins => "This table already wins."
-    :bit(route) => "{distance(route)} Look at {cell_name(:data_bit(route.bit))}."
+    :bit(route) => "{distance(route)} Look at {cell_name(:data_bit(route.bit))}.{price}"
     :wire(route) => "{distance(route)} {first_change(route)}"
   }
 }

@@ -47,6 +47,12 @@ pub fn App.won_count(self) -> Size { @benches.count(bench => bench.winner is not
 pub fn App.has_work(self) -> Bool { @benches.any(bench => bench.has_work()) }
 
 pub fn App.show_solution(edit self) {
+  // It's help with this mission, and with no other.
+  claim @dialog == :solution and @current == old @current and @bench().is_helped
+  claim every position in 0..missions.size {
+    position == @current or @benches[position] == (old @benches)[position]
+  }
+
   @bench().record_help()
   @dialog = :solution
 }

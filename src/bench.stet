@@ -1,12 +1,19 @@
 // The player's work on one mission: a design, a cursor in it, a nudge, and the steps to undo.
 import ./design { Design, Refusal }
 import ./memory { Bit }
-import ./nearest { Route }
+import ./nearest { Route, is_best }
 import ./rules { Rules, Slot }
 import ./verdict { wins }
 
 // A first nudge gives away only its route's bit, and a second its wire.
 pub type Nudge = already_wins | bit(Route) | wire(Route)
+
+spec fn is_true_of(nudge: Nudge, design: Design) -> Bool {
+  match nudge {
+    :already_wins => wins(design)
+    :bit(route) | :wire(route) => not wins(design) and is_best(route, design)
+  }
+}
 
 pub table Star | mark: Str | meaning: Str {
   full         | "★"       | "won"
@@ -38,6 +45,24 @@ pub type Bench {
   // Undoing can't bring in another mission's limits.
   claim every earlier in @earlier_designs { earlier.rules == @design.rules }
 
+  // A nudge is never left over from another design.
+  claim if @nudge is some(nudge) { is_true_of(nudge, @design) }
+
+  // A named wire is always help, and every win has a star.
+  claim if @nudge is some(:wire(_)) { @is_helped }
+  claim (@star is none) == (@winner is none)
+
+  // Help is never forgotten. A star comes only with the first win, is full exactly if that came
+  // before any help, and never changes.
+  claim every method {
+    (@is_helped or not old @is_helped)
+      and if old @star is none and @winner is not none {
+        @star == if old @is_helped { Star.hollow } else { Star.full }
+      } else {
+        @star == old @star
+      }
+  }
+
 pub fn Bench.new(rules: Rules) -> Bench {
   Bench { design: Design.new(rules), cursor: Slot { check: 0, bit: 0 } }
 }
@@ -51,6 +76,8 @@ pub table Direction | checks: Int | bits: Int {
 
 // The cursor wraps around at the table's edges.
 pub fn Bench.move(edit self, direction: Direction) {
+  claim @is_helped == old @is_helped
+
   @refusal = none
   @cursor = Slot {
     check: (@cursor.check + direction.checks).floor_mod(@design.rules.checks),
@@ -67,6 +94,7 @@ spec fn Bench.has_toggled(self, before: Design) -> Bool {
 
 pub fn Bench.toggle(edit self) {
   claim @cursor == old @cursor and @has_toggled(old @design)
+  claim @is_helped == old @is_helped
 
   before = @design
   @design.toggle(@cursor) catch refusal {
@@ -85,12 +113,16 @@ pub fn Bench.toggle_bit(edit self, bit: Bit) {
     @cursor == Slot { check: old @cursor.check, bit } and @has_toggled(old @design)
   }
 
+  claim @is_helped == old @is_helped
+
   if bit >= @design.rules.bits { return }
   @cursor.bit = bit
   @toggle()
 }
 
 pub fn Bench.clear(edit self) {
+  claim @is_helped == old @is_helped
+
   @refusal = none
   if @design.wire_count() == 0 { return }
   @earlier_designs.push(@design)
@@ -99,17 +131,32 @@ pub fn Bench.clear(edit self) {
 }
 
 pub fn Bench.undo(edit self) {
+  claim @is_helped == old @is_helped
+
   @refusal = none
   @design = @earlier_designs.pop() else return
   @nudge = none
 }
 
 pub fn Bench.ask_for_nudge(edit self) {
+  claim @design == old @design and @earlier_designs == old @earlier_designs
+  claim @winner == old @winner and @star == old @star
+
+  // Only a later request names a wire, moves the cursor or counts as help.
+  claim @refusal is none and @nudge is not none
+  claim (@nudge is some(:wire(_))) == (old @nudge is not none and not wins(@design))
+  claim if @nudge is some(:wire(route)) {
+    @cursor == route.slot()
+  } else {
+    @cursor == old @cursor and @is_helped == old @is_helped
+  }
+
   @refusal = none
   match @nudge {
     none => @nudge = first_nudge(@design)
     some(:already_wins) => {}
     some(:bit(route) | :wire(route)) => {
+      proof nearest.the_wire_is_never_refused(@design, route)
       @nudge = :wire(route)
       @cursor = route.slot()
       @is_helped = true
@@ -118,6 +165,8 @@ pub fn Bench.ask_for_nudge(edit self) {
 }
 
 fn first_nudge(design: Design) -> Nudge {
+  claim is_true_of(result, design) and result is not :wire(_)
+
   if verdict.first_flaw(design) is none { return :already_wins }
   :bit(nearest.best_route(design) else panic("every mission can be won"))
 }
@@ -141,7 +190,7 @@ pub fn Bench.has_work(self) -> Bool {
 // A design that wins is recorded, and one that doesn't takes no earlier win away.
 pub fn Bench.submit(edit self) {
   claim @winner == if wins(@design) { some(@design) } else { old @winner }
-  claim @design == old @design
+  claim @design == old @design and @is_helped == old @is_helped
 
   @refusal = none
   if verdict.first_flaw(@design) is not none { return }

@@ -26,6 +26,7 @@ const key_actions = [
 pub fn show(edit bench: Bench, briefing: Str) {
   // No key on this screen changes the mission's terms, or gives or takes away a win.
   claim bench.design.rules == old bench.design.rules and bench.winner == old bench.winner
+  claim bench.star == old bench.star
 
   ui.row(height: :fixed(10), () => {
     ui.panel("Parity checks", width: :fixed(38), padding: (1, 0), () => {

@@ -1,4 +1,6 @@
 // The player's table of parity checks. A wire in the table makes a check watch a data bit.
+part proofs/design
+
 import ./memory { Cell, Check, Fault, Word, max_bits, max_checks }
 import ./rules { Rules, Slot }
 
@@ -126,18 +128,51 @@ pub fn Design.alarms_of(self, fault: Fault) -> Alarms {
 // A table read downward. Each data bit's column is the alarms that a flip of it sounds.
 pub type Columns = [Alarms; max_bits]
 
+pub spec fn has_columns(design: Design, columns: Columns) -> Bool {
+  every bit in 0..max_bits {
+    every check in 0..max_checks {
+      is_sounding(columns[bit], check) == design.has_wire(Slot { check, bit })
+    }
+  }
+}
+
 pub fn Design.columns(self) -> Columns {
+  claim has_columns(self, result)
+
   var columns: Columns = [0; max_bits]
   for bit in 0..max_bits { columns[bit] = @alarms_of(:single(:data_bit(bit))) }
   columns
 }
 
-// Returns none if these columns would pass a wiring limit.
+// Returns none if these columns don't fit the table or its wiring limits.
 pub fn Design.from_columns(rules: Rules, columns: Columns) -> Design? {
+  claim if result is some(built) { built.rules == rules and has_columns(built, columns) }
+  claim if result is none {
+    every whole: Design { not (whole.rules == rules and has_columns(whole, columns)) }
+  }
+
   var design = Design.new(rules)
-  for bit in 0..rules.bits {
-    for check in 0..rules.checks {
+  for bit in 0..max_bits {
+    invariant design.rules == rules and every slot: Slot {
+      design.has_wire(slot) == (slot.bit < bit and is_sounding(columns[slot.bit], slot.check))
+    }
+
+    for check in 0..max_checks {
+      invariant design.rules == rules and every slot: Slot {
+        design.has_wire(slot)
+          == ((slot.bit, slot.check) < (bit, check) and is_sounding(columns[slot.bit], slot.check))
+      }
+
       if not is_sounding(columns[bit], check) { continue }
+      prove every whole: Design {
+        if whole.rules == rules and has_columns(whole, columns) {
+          rules.has_slot(Slot { check, bit }) and design.can_toggle(Slot { check, bit })
+        }
+      } by {
+        a_missing_wire_fits(design, whole, Slot { check, bit })
+      }
+
+      if not rules.has_slot(Slot { check, bit }) { return none }
       design.toggle(Slot { check, bit }) catch _ { return none }
     }
   }

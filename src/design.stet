@@ -153,10 +153,6 @@ pub fn Design.from_columns(rules: Rules, columns: Columns) -> Design? {
 
   var design = Design.new(rules)
   for bit in 0..max_bits {
-    invariant design.rules == rules and every slot: Slot {
-      design.has_wire(slot) == (slot.bit < bit and is_sounding(columns[slot.bit], slot.check))
-    }
-
     for check in 0..max_checks {
       invariant design.rules == rules and every slot: Slot {
         design.has_wire(slot)

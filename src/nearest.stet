@@ -81,7 +81,6 @@ pub fn best_route(design: Design) -> Route? {
     }
   }
 
-  proof columns_are_within_the_limits(design, design.columns())
   var best: Route? = none
   search(design.rules, design.columns(), Draft.new(design.rules), edit best)
   proof the_search_was_complete(design, best)
@@ -225,8 +224,6 @@ fn search(rules: Rules, own: Columns, draft: Draft, edit best: Route?) {
   // The player's own column comes first, so that a short route is found early and cuts off the
   // rest.
   for difference in 0..1 << rules.checks {
-    invariant is_no_worse(best, old best)
-    invariant if is_genuine(rules, own, old best) { is_genuine(rules, own, best) }
     invariant every winner: Design {
       if is_winner(rules, winner)
           and can_become(rules, own, draft, winner.columns())
@@ -298,17 +295,8 @@ pub proof fn the_wire_is_never_refused(design: Design, route: Route) {
       design.rules.has_slot(route.slot()) and design.can_toggle(route.slot())
     }
   } by {
-    if route.is_addition {
-      prove every slot: Slot {
-        if design.has_wire(slot) { winner.has_wire(slot) }
-      } by {
-        prove not beats(route, design, winner)
-      }
-
-      a_missing_wire_fits(design, winner, route.slot())
-    } else {
-      a_missing_wire_fits(design, design, route.slot())
-    }
+    // Removals come first, so a route that starts with an addition has only additions left.
+    if route.is_addition { a_missing_wire_fits(design, winner, route.slot()) }
   }
 }
 
@@ -332,7 +320,6 @@ pub proof fn the_wire_leads_nearer(before: Design, route: Route, after: Design) 
     }
   } by {
     a_toggle_is_one_change(before, after, route.slot(), winner)
-    changes_are_differences(after, winner)
     if changes_between(after, winner) == 0 { no_changes_means_the_same_table(after, winner) }
   }
 }

@@ -34,10 +34,6 @@ proof fn a_row_counts_its_wires(design: Design, check: Check) {
     == range_list(0, max_bits).count(bit => design.has_wire(Slot { check, bit }))
 }
 
-proof fn a_column_counts_its_checks(column: Alarms) {
-  claim column.count_ones() == range_list(0, max_checks).count(check => is_sounding(column, check))
-}
-
 pub proof fn columns_are_within_the_limits(design: Design, columns: Columns) {
   require has_columns(design, columns)
 
@@ -58,13 +54,6 @@ pub proof fn columns_are_within_the_limits(design: Design, columns: Columns) {
   } by {
     a_row_counts_its_wires(design, check)
   }
-
-  prove every bit in 0..max_bits {
-    columns[bit].count_ones()
-      == range_list(0, max_checks).count(check => is_sounding(columns[bit], check))
-  } by {
-    a_column_counts_its_checks(columns[bit])
-  }
 }
 
 pub proof fn columns_decide_the_table(a: Design, b: Design, columns: Columns) {
@@ -77,7 +66,6 @@ pub proof fn columns_decide_the_table(a: Design, b: Design, columns: Columns) {
       a.has_wire(Slot { check, bit }) == b.has_wire(Slot { check, bit })
     }
 
-    a_part_has_fewer(a.rows[check], b.rows[check])
     a_part_has_fewer(b.rows[check], a.rows[check])
   }
 }

@@ -156,7 +156,6 @@ proof fn the_first_draft_allows(own: Columns, winner: Design) {
   claim can_become(winner.rules, own, Draft.new(winner.rules), winner.columns())
 
   columns_are_within_the_limits(winner, winner.columns())
-  prove wires_from(winner.rules.bits, winner.columns()) == 0
   prove every bit in 0..winner.rules.bits {
     (sets_of(winner.rules, winner.columns(), bit) & Draft.new(winner.rules).taken) == 0
   } by {
@@ -180,9 +179,7 @@ proof fn a_winner_has_wire_to_spare(winner: Design, first: Bit) {
   }
 
   prove wires_from(first, winner.columns()) + first * fewest_wires(winner.rules)
-      <= wires_from(0, winner.columns()) by {
-    cases first
-  }
+    <= wires_from(0, winner.columns())
 }
 
 proof fn one_more_column(own: Columns, columns: Columns, bit: Bit) {
@@ -400,6 +397,4 @@ proof fn one_item_changes_the_sum(before: [Int], after: [Int], at: Int) {
   require every other in 0..before.size { other == at or after[other] == before[other] }
 
   claim after.sum() - after[at] == before.sum() - before[at]
-
-  prove after == before.with_item_at(at, after[at])
 }

@@ -1,4 +1,5 @@
-// Plays the first mission in the built program, PROGRAM, on a terminal of its own.
+// Plays the first mission in the built program, PROGRAM, on a terminal of its own, and then times
+// the slowest nudges.
 import exec
 import net
 import settings
@@ -11,6 +12,14 @@ fn wait_for(terminal: net.Conn, edit screen: tui.Pane, text: Str) {
     output = tasks.limit_waits(10s, () => terminal.next()) catch _ { none }
     _ = screen.push(output else panic("it didn't show {text}, but {screen.frame(0).text()}"))
   }
+}
+
+fn expect_prompt_nudge(terminal: net.Conn, edit screen: tui.Pane, count: Int) {
+  asked_at = Clock.monotonic()
+  terminal.add("n".bytes)
+  wait_for(terminal, edit screen, "{count} changes from a win.")
+  wait = Clock.monotonic() - asked_at
+  if wait > 500ms { panic("a nudge of {count} changes took {wait}") }
 }
 
 fn main() {
@@ -44,6 +53,20 @@ fn main() {
   wait_for(terminal, edit screen, "Received  HELLO FROM ORBIT")
   terminal.add("\r".bytes)
   wait_for(terminal, edit screen, "Mission 2: Seven Sisters")
+
+  // Mission 4 has the most winners, and all are equally far from its empty table, so the search
+  // can skip none of them.
+  terminal.add("\x1bjj\r".bytes)
+  wait_for(terminal, edit screen, "Wires:  0/12")
+  expect_prompt_nudge(terminal, edit screen, 12)
+
+  // Mission 10 has the largest table.
+  terminal.add("\x1bjjjjjj\r".bytes)
+  wait_for(terminal, edit screen, "Wires:  0/20")
+  expect_prompt_nudge(terminal, edit screen, 18)
+  terminal.add("1234j".repeat(5).bytes)
+  wait_for(terminal, edit screen, "Wires: 20/20")
+  expect_prompt_nudge(terminal, edit screen, 16)
   terminal.add("qy".bytes)
 
   // Read to the end, since it can't end while the terminal's buffer is full.

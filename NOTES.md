@@ -1,7 +1,7 @@
 # Notes
 
 ## Open questions about the spec
-None.
+- A student's message can be so short that it ends before a rejected design's flaw is met, and would arrive whole. The ticket doesn't say what happens then. Rule 6 is kept, by having the flaw's fault strike first. Would you rather have such a message repeated or padded?
 
 ## Rules that must always hold
 1. A check sounds its alarm exactly when an odd number of the bits that it watches have flipped.
@@ -17,6 +17,8 @@ None.
 11. A nudge's count is exact: no winner is nearer, and doing what the nudges say wins in just that many changes, none of them refused.
 12. Asking for a nudge never changes a table, an undo step or a win.
 13. I have a ★ exactly when I won that mission before it was helped.
+14. Nothing that I type in the message box changes a table, an undo step, a nudge or a star, or launches a flight.
+15. My message changes only when I press Enter in its box.
 
 ## Other rules
 - A failing check bit is a flip of the check's stored parity bit, which sounds that check's alarm alone. It isn't a check that's stuck on or off.
@@ -31,11 +33,16 @@ None.
 - A mission that's first won after it was helped has a ☆, which the menu then explains. Nothing later changes either star, and both count for the menu's total and for graduating.
 - A first nudge says that the wire costs the ★ for just as long as the mission is neither helped nor won.
 - Any design can be launched, in any mission. Every word of the message is struck, by the listed faults in turn, so luck plays no part.
+- The turns begin with the first listed fault, unless a rejected design's flaw would then garble no letter, because my message is too short. They then begin with the fault that's missed, or with the second of the two that look alike. The message is never lengthened.
 - When two faults look alike, the satellite blames the one that's listed first. When no listed fault fits the alarms, it changes nothing.
 - A rejection shows the flaw of the first listed fault that has one, and a word that this flaw ruined.
-- When a flight reaches its last word by itself, Enter does nothing to its verdict for the next half second, win or lose. Such an Enter isn't kept for later, and doesn't lengthen the wait. Every other key works at once, and so does an Enter that closes a dialog. A flight that was skipped by Enter has no wait.
+- When a flight reaches its last word by itself, Enter does nothing to its verdict for the next half second, win or lose. Such an Enter isn't kept for later, and doesn't lengthen the wait. Every other key works at once, and so does an Enter that closes a dialog. A flight that was skipped by Enter has no wait. A flight of one word ends by itself as it's launched.
+- `m` opens the box "Your message" only on the wiring screen, with no dialog open and in a terminal that's large enough. The box holds the message that I last kept, which is empty at first, and shows all of it and its length, as in "29/60".
+- In the box, each character from space to `~` goes on the end, up to 60, and does nothing else. Any more, and any others, are ignored, and the same goes for a paste and its line breaks. Backspace takes off the last. Enter keeps the message without the spaces at its ends, Esc leaves it as it was, and both close the box. Ctrl-C still quits.
+- A launch in any mission sends my message, or the mission's own if mine is empty. Mine lasts until the program ends, and isn't an undo step, help, or work that `q` asks about.
+- The wiring screen mentions `m` below the briefing, since the key bar is full. The help mentions it too.
 - Nothing is saved, and every mission is open from the start. Each mission keeps its table and its undo steps until the program ends.
 - `q` asks first if any mission has a wire, a win or a step that can be undone, and otherwise quits at once. Ctrl-C doesn't ask.
 - A tip should give a method that usually works, and stop short of the table. Mission 6's briefing is the one that says that the order of the columns matters.
 - The colors are chosen for a dark background. `NO_COLOR=1` turns them off, and loses no information.
-- In a terminal that's too small, the game asks for more room, and keys don't change the table.
+- In a terminal that's too small, the game asks for more room, and keys don't change the table. A message box that's already open stays open, and still takes `q` as a letter.

@@ -24,12 +24,14 @@ pub type Flight {
   }
 
   // The listed faults strike in turn, and each repair is made from the struck word alone.
-  claim every position, passage in @passages { is_true_passage(@design, position, passage) }
+  claim every position, passage in @passages {
+    is_true_passage(@design, first_turn(@design, @message) + position, passage)
+  }
 
-spec fn is_true_passage(design: Design, position: Int, passage: Passage) -> Bool {
+spec fn is_true_passage(design: Design, turn: Int, passage: Passage) -> Bool {
   faults = design.rules.faults()
   passage.stored == repair.store(design, u8.wrap(passage.stored))
-    and passage.fault == faults[position % faults.size]
+    and passage.fault == faults[turn % faults.size]
     and passage.struck == passage.stored ^ passage.fault.flips()
     and passage.repaired == repair.repair(design, passage.struck)
 }
@@ -48,15 +50,32 @@ pub fn Flight.new(design: Design, message: Str) -> Flight {
   claim result.design == design and result.message == message
 
   faults = design.rules.faults()
+  first = first_turn(design, message)
   var passages = List<Passage>()
   for position, value in cut_into_words(message, design.rules.bits) {
     stored = repair.store(design, value)
-    fault = faults[position % faults.size]
+    fault = faults[(first + position) % faults.size]
     struck = stored ^ fault.flips()
     passages.push(Passage { stored, fault, struck, repaired: repair.repair(design, struck) })
   }
 
   Flight { design, message, passages }
+}
+
+// The position of the listed fault that strikes the first word. That's 0, unless the message would
+// end before the design's flaw had garbled it. The flaw's victim then strikes first.
+fn first_turn(design: Design, message: Str) -> Size {
+  flaw = verdict.first_flaw(design) else return 0
+  turn = design.rules.faults().find(flaw.victim()) else panic("a flaw is about listed faults")
+
+  // The repair leaves the same bits wrong whatever was stored, so a word of zeros shows which.
+  damage = repair.repair(design, flaw.victim().flips())
+  bits = design.rules.bits
+  for bit in 0..bits {
+    if Cell.data_bit(bit).is_set_in(damage) and turn * bits + bit < message.size * 8 { return 0 }
+  }
+
+  turn
 }
 
 // Each letter's highest bit goes first, and the last word is filled up with zeros.

@@ -1,4 +1,5 @@
 import ./missions { Mission, missions }
+import ./model { Model }
 import ./rules { BitCount, Rules, Slot }
 import ./verdict
 
@@ -54,5 +55,49 @@ test "for any wiring, the message survives exactly when the design wins" (slots:
     }
 
     expect_flight_agrees_with_verdict(mission, design)
+  }
+}
+
+// The faults that strike a message in mission 2, whose words have 7 bits, and its garbled letters.
+fn strikes(picture: Str, message: Str) -> (Text, Int) {
+  flight = Flight.new(Design.from_picture(missions[1].rules, picture), message)
+  (flight.passages.map(passage => passage.fault.label()).join(" "), flight.garbled_count())
+}
+
+test strikes {
+  // A winner, and a flaw that's met in time.
+  "x.x.x.x .xx..xx ...xxxx", "Hi"     => ("1 2 3", 0)
+  "x.x.x.x ..x..xx ...xxxx", "Hi"     => ("1 2 3", 1)
+  // Bit 7 looks like bit 6, and the message ends before word 7.
+  "x.x.x.. .xx..xx ...xxxx", "Hi"     => ("7 1 2", 1)
+  // The message ends at bit 6 of word 7, which is enough for that flaw, but not if bit 7 is missed.
+  "x.x.x.. .xx..xx ...xxxx", "Hello!" => ("1 2 3 4 5 6 7", 1)
+  "x.x.x.. .xx..x. ...xxx.", "Hello!" => ("7 1 2 3 4 5 6", 1)
+}
+
+type ShortMessage = List<u8> where 1 <= it.size <= 26
+
+test "however short a message is, it survives exactly when the design wins" (
+  slots: List<Slot>,
+  letters: ShortMessage,
+) {
+  message = letters.map(letter => "{Char(32 + letter % 95)}").join("")
+  for mission in missions {
+    var design = mission.solution(), model = Model { rules: mission.rules }
+    for slot in slots {
+      if mission.rules.has_slot(slot) {
+        design.toggle(slot) catch _ {}
+      }
+    }
+
+    for check, check_name in model.checks() {
+      for bit, bit_name in model.bits() {
+        if design.has_wire(Slot { check, bit }) { model.toggle(check_name, bit_name) }
+      }
+    }
+
+    received = Flight.new(design, message).received()
+    expect (received == message.bytes) == (model.complaint() is none)
+    expect received == model.letters(model.send(message).map(trip => trip.repaired))
   }
 }

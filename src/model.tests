@@ -168,7 +168,21 @@ fn flipped(cells: [Text], fault: Fault) -> List<Text> {
   cells.filter(cell => not fault.has(cell)) + fault.filter(cell => not cells.has(cell))
 }
 
+// The faults take turns from the first, unless the design's flaw would then garble no letter.
 pub fn Model.send(self, message: Str) -> List<Trip> {
+  faults = @faults()
+  trips = @send_from(0, message)
+  flawed = faults.first_where(fault => not @is_identified(fault)) else return trips
+  victim = if @alarms(flawed).is_empty() { flawed } else { @twin(flawed) else panic("it has one") }
+  if @letters(trips.map(trip => if trip.fault == victim { trip.repaired } else { trip.stored }))
+      != message.bytes {
+    return trips
+  }
+
+  @send_from(faults.find(victim) else panic("it's listed"), message)
+}
+
+fn Model.send_from(self, first: Int, message: Str) -> List<Trip> {
   digits = message.bytes.map(letter => Int(letter).to_radix(2, 8)).join("")
   faults = @faults()
   var trips = List<Trip>()
@@ -179,7 +193,7 @@ pub fn Model.send(self, message: Str) -> List<Trip> {
     }
 
     stored.append(@alarms(stored))
-    fault = faults[trips.size % faults.size]
+    fault = faults[(first + trips.size) % faults.size]
     struck = flipped(stored, fault)
     alarms = @alarms(struck)
     blamed = faults.first_where(listed => not alarms.is_empty() and @alarms(listed) == alarms)

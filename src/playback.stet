@@ -1,7 +1,6 @@
 // How much of a flight the player has seen, and which word is under inspection.
 import ./flight { Flight, Passage }
-import ./memory { Fault }
-import ./verdict { Flaw }
+import ./verdict
 
 // How long the verdict stays, whatever Enter does, after a flight ends by itself.
 const verdict_hold = 500ms
@@ -57,16 +56,8 @@ pub fn Playback.finish(edit self) {
   @arrived = @flight.passages.size
   flaw = verdict.first_flaw(@flight.design)
   ruined =
-    @flight.passages.find_where(passage => flaw is some(found) and passage.fault == victim(found))
+    @flight.passages.find_where(passage => flaw is some(found) and passage.fault == found.victim())
   @inspected = ruined else @arrived - 1
-}
-
-// Of two faults that look alike, the satellite blames the first, so it's the second that suffers.
-fn victim(flaw: Flaw) -> Fault {
-  match flaw {
-    :missed(fault) => fault
-    :alike(_, second) => second
-  }
 }
 
 // Looks at a later or an earlier word, and wraps around at the ends of those that have arrived.

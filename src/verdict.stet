@@ -4,6 +4,14 @@ import ./memory { Check, Fault }
 
 pub type Flaw = missed(Fault) | alike(Fault, Fault)
 
+// Of two faults that look alike, the satellite blames the first, so it's the second that suffers.
+pub fn Flaw.victim(self) -> Fault {
+  match self {
+    :missed(fault) => fault
+    :alike(_, second) => second
+  }
+}
+
 pub spec fn is_noticed(design: Design, fault: Fault) -> Bool {
   any check: Check { trips(design, fault, check) }
 }

@@ -57,7 +57,7 @@ pub fn App.show_solution(edit self) {
   @dialog = :solution
 }
 
-pub fn App.launch(edit self) {
+pub fn App.launch(edit self, now: Duration) {
   spec launched = (old self).bench().design
   spec message = missions[old @current].message
 
@@ -89,7 +89,7 @@ pub fn App.launch(edit self) {
     flight.a_losers_message_is_garbled(trip)
   }
 
-  @screen = :flight(Playback.new(trip))
+  @screen = :flight(Playback.new(trip, now))
 }
 
 // Skips to the verdict, or moves on from it unless it has only just appeared by itself.

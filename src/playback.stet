@@ -22,10 +22,14 @@ pub type Playback {
   // Watching a flight doesn't change how it went.
   claim every method { @flight == old @flight }
 
-pub fn Playback.new(take flight: Flight) -> Playback {
+pub fn Playback.new(take flight: Flight, now: Duration) -> Playback {
   require flight.passages.size > 0
 
-  Playback { flight }
+  // A flight of one word ends by itself as it begins.
+  claim result.ended_at == if result.is_over() { some(now) } else { none }
+
+  ended_at = if flight.passages.size == 1 { some(now) } else { none }
+  Playback { flight, ended_at }
 }
 
 pub fn Playback.is_over(self) -> Bool { @arrived == @flight.passages.size }

@@ -3,7 +3,7 @@ import ./rules { Rules }
 
 // The message takes 6 words.
 fn playback_of(picture: Str) -> Playback {
-  Playback.new(Flight.new(Design.from_picture(Rules { bits: 3, checks: 2 }, picture), "HI"))
+  Playback.new(Flight.new(Design.from_picture(Rules { bits: 3, checks: 2 }, picture), "HI"), 0s)
 }
 
 test "the words arrive one at a time, and the newest is on view" {
@@ -25,4 +25,10 @@ test "a rejected design's flight ends on a word that its flaw ruined" {
   playback.finish()
   expect playback.inspected == position
   expect playback.passage().repaired != playback.passage().stored
+}
+
+test "a flight of one word ends as it begins, and holds its verdict from then" {
+  playback = Playback.new(Flight.new(Design.new(Rules { bits: 8, checks: 2 }), "!"), 7s)
+  expect playback.is_over()
+  expect playback.holds_verdict(7.5s) and not playback.holds_verdict(7.501s)
 }

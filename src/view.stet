@@ -48,7 +48,7 @@ fn show_bench(edit app: App) {
   mission_title(app)
   briefing = app.mission().briefing
   bench_view.show(edit app.bench(), briefing)
-  if ui.is_pressed(:enter) { app.launch() }
+  if ui.is_pressed(:enter) { app.launch(ui.elapsed()) }
   if ui.is_pressed(:char('t')) { app.dialog = :tip }
   if ui.is_pressed(:escape) { app.screen = :menu }
 }

@@ -2,6 +2,7 @@
 import ./bench { Bench }
 import ./flight { Flight }
 import ./missions { Mission, every_message_meets_every_fault, missions }
+import ./outbox { Outbox }
 import ./playback { Playback }
 import ./verdict { wins }
 
@@ -12,6 +13,7 @@ pub table Dialog | title: Str                 | width: Size {
   tip            | "Your instructor says"     | 56
   solution       | "One solution"             | 42
   quit           | "Leave the summer school?" | 50
+  message        | "Your message"             | 68
 }
 
 // There's a bench for each mission, and `current` is the position of the one that's chosen.
@@ -20,6 +22,7 @@ pub type App {
   pub readonly current: Size = 0,
   pub screen: Screen = :menu,
   pub dialog: Dialog? = none,
+  pub outbox: Outbox = Outbox.new(),
 }
   claim @current < @benches.size == missions.size
 
@@ -55,6 +58,11 @@ pub fn App.show_solution(edit self) {
 
   @bench().record_help()
   @dialog = :solution
+}
+
+pub fn App.open_message_box(edit self) {
+  @outbox.start_draft()
+  @dialog = :message
 }
 
 pub fn App.launch(edit self, now: Duration) {

@@ -3,6 +3,7 @@ import extra/term_ui as ui
 import ./app { App, Dialog }
 import ./bench_view
 import ./look
+import ./message_view
 
 const price_of_help = "The tip and a first n are free. Before you've won, a second n or the "
   + "solution costs the mission's ★, and a win then earns a ☆."
@@ -27,10 +28,11 @@ pub fn show(edit app: App, dialog: Dialog) {
       :tip => tip(edit app)
       :solution => solution(app)
       :quit => confirm_quit()
+      :message => if message_view.show(edit app.outbox) { app.dialog = none }
     })
 
     if ui.is_pressed(:escape) or ui.is_pressed(:enter) { app.dialog = none }
-    if ui.is_pressed(:char('q')) { request_quit(edit app) }
+    if dialog is not :message and ui.is_pressed(:char('q')) { request_quit(edit app) }
   })
 }
 

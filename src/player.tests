@@ -6,10 +6,13 @@ import ./view
 
 pub const enter = "\r"
 pub const escape = "\x1b"
+pub const backspace = "\x7f"
 pub const up = "\x1b[A"
 pub const down = "\x1b[B"
 pub const right = "\x1b[C"
 pub const left = "\x1b[D"
+
+pub const greeting = "Hello, Mom! I'm in orbit now."
 
 pub data Player { app: App, session: ui.Session }
 

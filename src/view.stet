@@ -14,7 +14,7 @@ const height = 24
 // This runs again after every key or timer, so the state changes only inside a handler.
 pub fn show(edit app: App) {
   ui.with_size((columns, rows) => {
-    if columns < width or rows < height { return ask_for_room() }
+    if columns < width or rows < height { return ask_for_room(app) }
     ui.column(height: :fill, padding: ((columns - width) / 2, (rows - height) / 2), () => {
       ui.column(width: :fixed(width), height: :fixed(height), () => show_screen(edit app))
     })
@@ -24,8 +24,10 @@ pub fn show(edit app: App) {
   if app.dialog is some(dialog) { dialogs.show(edit app, dialog) }
 }
 
-fn ask_for_room() {
-  ui.text("Please make the terminal at least {width} by {height}, or press q to quit.")
+fn ask_for_room(app: App) {
+  // In the message box, q is only a letter.
+  way_out = if app.dialog == :message { "" } else { ", or press q to quit" }
+  ui.text("Please make the terminal at least {width} by {height}{way_out}.")
 }
 
 fn show_screen(edit app: App) {
@@ -50,6 +52,7 @@ fn show_bench(edit app: App) {
   bench_view.show(edit app.bench(), briefing)
   if ui.is_pressed(:enter) { app.launch(ui.elapsed()) }
   if ui.is_pressed(:char('t')) { app.dialog = :tip }
+  if ui.is_pressed(:char('m')) { app.open_message_box() }
   if ui.is_pressed(:escape) { app.screen = :menu }
 }
 

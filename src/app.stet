@@ -60,6 +60,10 @@ pub fn App.show_solution(edit self) {
   @dialog = :solution
 }
 
+fn App.message_to_send(self) -> Str {
+  if @outbox.message.is_empty() { @mission().message } else { @outbox.message }
+}
+
 pub fn App.open_message_box(edit self) {
   @outbox.start_draft()
   @dialog = :message
@@ -67,11 +71,12 @@ pub fn App.open_message_box(edit self) {
 
 pub fn App.launch(edit self, now: Duration) {
   spec launched = (old self).bench().design
-  spec message = missions[old @current].message
+  spec own_message = old @outbox.message
+  spec message = if own_message == "" { missions[old @current].message } else { own_message }
 
   claim never panics
 
-  // It's this bench's design that flies, and the mission's message survives exactly if that wins.
+  // It's this bench's design that flies, and the message survives exactly if that wins.
   claim @screen is :flight(playback)
     and playback.flight.design == launched
     and playback.flight.message == message
@@ -85,7 +90,7 @@ pub fn App.launch(edit self, now: Duration) {
   }
 
   @bench().submit()
-  trip = Flight.new(@bench().design, @mission().message)
+  trip = Flight.new(@bench().design, @message_to_send())
 
   // A rejected design can't get lucky, since every fault strikes the message.
   proof every_message_meets_every_fault()

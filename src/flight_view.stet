@@ -147,8 +147,9 @@ fn outcome(flight: Flight) {
     ui.text(wording.explain_flaw(flight.design, flaw))
   } else {
     ui.text("MISSION WON. The message survived.", style: Style { ..look.good, bold: true })
-    ui.text(
-      "Radiation struck all {flight.passages.size} words, and your checks repaired every one."
-    )
+    ui.text(match flight.passages.size {
+      1 => "Radiation struck the only word, and your checks repaired it."
+      count => "Radiation struck all {count} words, and your checks repaired every one."
+    })
   }
 }

@@ -1,13 +1,15 @@
 // These tests compare all that the flight's screen says with the plain model.
 import ./missions { missions }
 import ./model { Model, Trip, in_words }
-import ./player { Player, enter, keys_for, left, right, rows_of, unwrapped }
+import ./player {
+  Player, backspace, enter, escape, greeting, keys_for, left, right, rows_of, unwrapped,
+}
 
 // A launch, in the game and in the model.
 type Launch { player: Player, model: Model, message: Text, trips: List<Trip> }
 
 // Toggles the cells that each picture marks, and launches the result.
-fn Launch.new(mission_number: Int, pictures: [Text]) -> Launch {
+fn Launch.new(mission_number: Int, pictures: [Text], own_message: Str = "") -> Launch {
   mission = missions[mission_number - 1]
   var player = Player.at(mission_number), model = Model { rules: mission.rules }
   for picture in pictures {
@@ -21,8 +23,10 @@ fn Launch.new(mission_number: Int, pictures: [Text]) -> Launch {
     }
   }
 
+  message = if own_message.is_blank() { mission.message } else { own_message.trim() }
+  if not own_message.is_empty() { _ = player.press("m{own_message}{enter}") }
   _ = player.press(enter)
-  Launch { player, model, message: mission.message, trips: model.send(mission.message) }
+  Launch { player, model, message, trips: model.send(message) }
 }
 
 // A row of the message's panel, in which the position of each letter matters.
@@ -128,9 +132,13 @@ fn Launch.expect_ending(edit self, screen: Str, mission_number: Int) {
     expect @model.bits().any(bit => trip.repaired.has(bit) != trip.stored.has(bit))
     expect ["sounds", "both"].any(verb => complaint.contains(" {trip.fault.join("+")} {verb}"))
   } else {
-    expect said
-      == "MISSION WON. The message survived. "
-        + "Radiation struck all {@trips.size} words, and your checks repaired every one."
+    repairs = if @trips.size == 1 {
+      "the only word, and your checks repaired it"
+    } else {
+      "all {@trips.size} words, and your checks repaired every one"
+    }
+
+    expect said == "MISSION WON. The message survived. Radiation struck {repairs}."
     expect garbled == 0 and @player.app.won_count() == 1
     expect next_screen.contains(
       if mission_number == 10 { "1 of 10 won" } else { "Mission {mission_number + 1}:" }
@@ -138,9 +146,12 @@ fn Launch.expect_ending(edit self, screen: Str, mission_number: Int) {
   }
 }
 
-fn expect_true_ending(mission_number: Int, pictures: [Text]) {
-  var launch = Launch.new(mission_number, pictures)
+fn expect_true_ending(mission_number: Int, pictures: [Text], own_message: Str = "") {
+  var launch = Launch.new(mission_number, pictures, own_message)
   screen = launch.player.press(enter)
+
+  // A flight of one word has ended by itself, so its verdict gets half a second.
+  if launch.trips.size == 1 { launch.player.session.advance(501ms) }
   launch.expect_ending(screen, mission_number)
 }
 
@@ -178,6 +189,32 @@ test "the ending is true for any design" (
   start = if starts_solved { missions[number - 1].solution_picture } else { "" }
   changes = picture_of(number, (row, column) => (Int(toggled[row]) >> column) % 2 == 1)
   expect_true_ending(number, [start, changes])
+}
+
+test "the ending is true for the shortest and the longest messages, with a slip in each column" {
+  number = each(1..=10)
+  rules = missions[number - 1].rules
+  solution = missions[number - 1].solution_picture
+  message = each("!", "Hi", "a  ~".repeat(15))
+  expect_true_ending(number, [solution], message)
+  for bit in 0..rules.bits {
+    slip = picture_of(number, (row, column) => (row, column) == (bit % rules.checks, bit))
+    expect_true_ending(number, [solution, slip], message)
+  }
+}
+
+type Letters = List<u8> where it.size <= 60
+
+test "the ending is true for any message and any design" (
+  number: MissionNumber,
+  starts_solved: Bool,
+  toggled: [u8; 5],
+  letters: Letters,
+) {
+  start = if starts_solved { missions[number - 1].solution_picture } else { "" }
+  changes = picture_of(number, (row, column) => (Int(toggled[row]) >> column) % 2 == 1)
+  message = letters.map(letter => "{Char(32 + letter % 95)}").join("")
+  expect_true_ending(number, [start, changes], message)
 }
 
 test "the screen is true as each word arrives, and the verdict waits for the last" {
@@ -222,4 +259,56 @@ test "the longest note on a word isn't cut off" {
   var screen = launch.player.press(enter)
   while launch.expect_word(screen) != 16 { screen = launch.player.press(right) }
   expect screen.contains("fault 4+5 sounds alarms A, B, C, D and E")
+}
+
+fn expect_arrival(screen: Str, message: Str, word_count: Int) {
+  expect_letters(screen.lines()[7], "Stored", message)
+  expect_letters(screen.lines()[9], "Received", message)
+  expect screen.contains("MISSION WON") and screen.contains("struck all {word_count} words")
+  expect not screen.contains("…")
+}
+
+test "a student's own message flies, and costs no star" {
+  var player = Player.at(1)
+  bench = player.wire("A, B, AB")
+  expect player.press("m{greeting}").contains("29/60")
+  expect player.press(enter) == bench
+  expect_arrival(player.press(enter + enter), greeting, 78)
+  expect player.press(escape).contains("★ won")
+}
+
+test "the message goes on to other missions, where a rejected design garbles it" {
+  var player = Player.at(1)
+  _ = player.press("m{greeting}{enter}{escape}j{enter}")
+  _ = player.wire("A, B, AB, C, AC, BC, BC")
+  rejected = player.press(enter + enter)
+  expect rejected.contains("DESIGN REJECTED. The message arrived with 5 letters garbled.")
+  expect_letters(rejected.lines()[9], "Received", "Hello-▒Mom! ▒'m in@orbit▒now.")
+  expect_arrival(player.press("{enter}7{enter}{enter}"), greeting, 34)
+}
+
+test "the longest message arrives whole in the widest table" {
+  var player = Player.at(10)
+  _ = player.wire("ABC, AD, CE, ABD, AE, BD, AC, BE")
+  expect player.press("mé" + "0123456789".repeat(7)).contains("60/60")
+  expect_arrival(player.press(enter.repeat(3)), "0123456789".repeat(6), 60)
+}
+
+test "a blank message brings back the mission's own, and a draft that's dropped doesn't" {
+  var player = Player.at(1)
+  _ = player.wire("A, B, AB")
+  _ = player.press("m{greeting}{enter}m{backspace.repeat(29)} ")
+  (key, message, word_count) = each((enter, "HELLO FROM ORBIT", 43), (escape, greeting, 78))
+  expect_arrival(player.press(key + enter + enter), message, word_count)
+}
+
+test "an Enter that was meant to skip a one-word flight leaves its verdict" {
+  var player = Player.at(each(4, 5, 10))
+  _ = player.press(keys_for(each("", player.app.mission().solution_picture)))
+  ending = player.press_after(3s, "m!{enter}{enter}")
+  expect ending.contains("Word 1 of 1") and player.watch_flight() == ending
+  expect player.press(enter) == ending and player.press_after(500ms, enter) == ending
+
+  _ = player.press_after(1ms, enter)
+  expect player.app.screen is not :flight(_)
 }

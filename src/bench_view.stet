@@ -35,7 +35,13 @@ pub fn show(edit bench: Bench, briefing: Str) {
       wire_gauge(bench.design)
     })
 
-    ui.panel("Briefing", width: :fill, padding: (1, 0), () => ui.text(briefing))
+    ui.panel("Briefing", width: :fill, padding: (1, 0), () => {
+      ui.text(briefing)
+      ui.spacer()
+
+      // The key bar has no room for this.
+      line([run("m", look.accent), run(" send a message of your own", look.faint)])
+    })
   })
 
   fault_list(bench.design, Cell.data_bit(bench.cursor.bit))

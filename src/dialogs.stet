@@ -16,7 +16,7 @@ const how_to_play = [
   "Beside each fault are its alarms, so A·C means that A and C sound. \"missed\" means that none do, "
     + "and \"= 2\" that fault 2 sounds the same ones. Make every fault \"ok\", and launch.",
   "Move with the arrows or h j k l. Space toggles a wire, and 1 to 8 toggle that bit in the "
-    + "cursor's row. q quits.",
+    + "cursor's row. m lets you type your own message for launches to send, and q quits.",
   "Stuck? n says how far you are from a win, and which bit to look at. A second n names the wire. "
     + price_of_help,
 ]

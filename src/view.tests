@@ -281,8 +281,18 @@ test "the help and every tip's box say what costs the star, and fit on the scree
   expect screen.contains("Esc close") and not screen.contains("…")
 }
 
+test "every wiring screen and the help mention m, with nothing cut off" {
+  var player = Player.at(each(1..=10))
+  expect rows_of(player.press(""))[9].ends_with("m send a message of your own")
+
+  help = player.press("?")
+  expect text_between(help, 4, 76).contains("m lets you type your own message")
+  expect help.lines()[0].contains("How to play") and help.lines()[22].contains("Esc close")
+}
+
 fn briefing_shown(mission: Int) -> Text {
-  panel = screen_after("", mission).lines()[2..10].join("\n")
+  // The panel's last row is about the key m.
+  panel = screen_after("", mission).lines()[2..9].join("\n")
   text_between(panel, 38, 80)
 }
 

@@ -82,6 +82,10 @@ pub fn App.launch(edit self, now: Duration) {
     and playback.flight.message == message
     and (playback.flight.received() == message.bytes) == wins(launched)
 
+  // A flight of one word is over at once, and has ended by itself.
+  claim @screen is :flight(begun)
+    and begun.ended_at == if begun.is_over() { some(now) } else { none }
+
   // A win goes to this mission, and to no other.
   claim @current == old @current and @bench().design == launched
   claim @bench().winner == if wins(launched) { some(launched) } else { (old self).bench().winner }
@@ -92,7 +96,7 @@ pub fn App.launch(edit self, now: Duration) {
   @bench().submit()
   trip = Flight.new(@bench().design, @message_to_send())
 
-  // A rejected design can't get lucky, since every fault strikes the message.
+  // A rejected design can't get lucky, since the message isn't empty.
   proof every_message_meets_every_fault()
   prove if wins(trip.design) { trip.received() == trip.message.bytes } by {
     flight.a_winners_message_survives(trip)

@@ -4,9 +4,9 @@ part proofs/flight
 
 import ./design { Design }
 import ./memory { Cell, Fault, Word }
-import ./repair { a_loser_is_ruined, a_winner_repairs, data_differs, ruins }
+import ./repair { a_loser_is_ruined, a_winner_repairs, damage_ignores_the_data, data_differs }
 import ./rules { BitCount, Rules }
-import ./verdict { wins }
+import ./verdict { Flaw, wins }
 
 // What happened to one word.
 pub data Passage { stored: Word, fault: Fault, struck: Word, repaired: Word }
@@ -67,15 +67,26 @@ pub fn Flight.new(design: Design, message: Str) -> Flight {
 fn first_turn(design: Design, message: Str) -> Size {
   flaw = verdict.first_flaw(design) else return 0
   turn = design.rules.faults().find(flaw.victim()) else panic("a flaw is about listed faults")
+  if is_garbled_at(design, flaw.victim(), turn, message.size) { 0 } else { turn }
+}
 
-  // The repair leaves the same bits wrong whatever was stored, so a word of zeros shows which.
-  damage = repair.repair(design, flaw.victim().flips())
-  bits = design.rules.bits
-  for bit in 0..bits {
-    if Cell.data_bit(bit).is_set_in(damage) and turn * bits + bit < message.size * 8 { return 0 }
+// Whether a message of this size is left with a wrong bit when `fault` strikes one of its words.
+fn is_garbled_at(design: Design, fault: Fault, position: Size, message_size: Size) -> Bool {
+  claim result == any bit in 0..design.rules.bits {
+    word_bit(repair.repair(design, fault.flips()), bit)
+      and position * design.rules.bits + bit < message_size * 8
   }
 
-  turn
+  // The repair leaves the same bits wrong whatever was stored, so a word of zeros shows which.
+  damage = repair.repair(design, fault.flips())
+  bits = design.rules.bits
+  for bit in 0..bits {
+    if Cell.data_bit(bit).is_set_in(damage) and position * bits + bit < message_size * 8 {
+      return true
+    }
+  }
+
+  false
 }
 
 // Each letter's highest bit goes first, and the last word is filled up with zeros.
@@ -160,14 +171,39 @@ pub fn meets_every_fault(rules: Rules, message: Str) -> Bool {
   message.size * 8 >= rules.faults().size * rules.bits
 }
 
+// A winner's flight, and any that's long enough, begin with the first listed fault.
+pub proof fn most_flights_begin_at_the_first_fault(flight: Flight) {
+  require wins(flight.design) or meets_every_fault(flight.design.rules, flight.message)
+
+  claim every position, passage in flight.passages {
+    passage.fault == flight.design.rules.faults()[position % flight.design.rules.faults().size]
+  }
+
+  design = flight.design
+  if verdict.first_flaw(design) is some(flaw)
+      and design.rules.faults().find(flaw.victim()) is some(turn) {
+    the_victim_damages_data(design, flaw)
+    prove (turn + 1) * design.rules.bits <= flight.message.size * 8 by { cases design.rules.bits }
+  }
+
+  prove first_turn(design, flight.message) == 0
+}
+
 pub proof fn a_losers_message_is_garbled(flight: Flight) {
-  require not wins(flight.design), meets_every_fault(flight.design.rules, flight.message)
+  require not wins(flight.design), flight.message.size > 0
 
   claim flight.received() != flight.message.bytes
 
   design = flight.design
-  a_loser_is_ruined(design)
-  if design.rules.faults().find_where(fault => ruins(design, fault)) is some(position) {
-    a_wrong_word_garbles(flight, position)
+  if verdict.first_flaw(design) is some(flaw)
+      and design.rules.faults().find(flaw.victim()) is some(turn) {
+    the_victim_damages_data(design, flaw)
+
+    // The victim strikes in its usual turn, or else it strikes the first word, which is full.
+    if is_garbled_at(design, flaw.victim(), turn, flight.message.size) {
+      a_damaged_word_garbles(flight, flaw.victim(), turn)
+    } else {
+      a_damaged_word_garbles(flight, flaw.victim(), 0)
+    }
   }
 }

@@ -32,7 +32,7 @@ pub proof fn every_mission_can_be_won() { claim every_solution_wins }
 const every_message_is_long_enough =
   missions.all(mission => meets_every_fault(mission.rules, mission.message))
 
-// A shorter message could slip past the one fault that a design gets wrong.
+// So the faults always strike a mission's own message in the order in which they're listed.
 pub proof fn every_message_meets_every_fault() {
   claim every mission in missions { meets_every_fault(mission.rules, mission.message) }
 

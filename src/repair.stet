@@ -4,7 +4,7 @@ part proofs/repair
 
 import ./design { Design, is_sounding, parity_is_linear, sets_are_equal }
 import ./memory { Bit, Cell, Check, Fault, Word, max_bits }
-import ./verdict { Flaw, first_flaw, is_real, wins }
+import ./verdict { Flaw, first_flaw, is_listed_before, is_real, wins }
 
 // Adds the check bits that make every check even.
 pub fn store(design: Design, value: u8) -> Word {
@@ -52,17 +52,34 @@ pub spec fn ruins(design: Design, fault: Fault) -> Bool {
   }
 }
 
-// A rejected design has a listed fault that it never undoes.
+// A rejected design has a listed fault that it never undoes: the victim of its first flaw.
 pub proof fn a_loser_is_ruined(design: Design) {
   require not wins(design)
 
   claim any fault in design.rules.faults() { ruins(design, fault) }
+  claim first_flaw(design) is some(flaw) and ruins(design, flaw.victim())
 
   if first_flaw(design) is some(flaw) {
     match flaw {
       :missed(fault) => a_missed_fault_ruins(design, fault)
-      :alike(first, second) => one_twin_ruins(design, first, second)
+      :alike(first, second) => the_later_twin_ruins(design, first, second)
     }
+  }
+}
+
+// The repair leaves the same bits wrong whatever was stored.
+pub proof fn damage_ignores_the_data(design: Design, value: u8, fault: Fault) {
+  claim (repair(design, store(design, value) ^ fault.flips()) ^ store(design, value))
+    == repair(design, fault.flips())
+
+  only_flips_sound_alarms(design, store(design, value), fault)
+  stored = store(design, value)
+  prove diagnose(design, stored ^ fault.flips()) == diagnose(design, fault.flips())
+  if diagnose(design, fault.flips()) is some(blamed) {
+    prove (stored ^ fault.flips() ^ blamed.flips() ^ stored)
+      == (fault.flips() ^ blamed.flips()) by bits
+  } else {
+    prove (stored ^ fault.flips() ^ stored) == fault.flips() by bits
   }
 }
 

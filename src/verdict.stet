@@ -43,6 +43,13 @@ pub spec fn is_real(design: Design, flaw: Flaw) -> Bool {
   }
 }
 
+pub spec fn is_listed_before(design: Design, first: Fault, second: Fault) -> Bool {
+  faults = design.rules.faults()
+  any at in 0..faults.size {
+    faults[at] == first and every earlier in 0..at + 1 { faults[earlier] != second }
+  }
+}
+
 fn is_missed(design: Design, fault: Fault) -> Bool {
   claim result == not is_noticed(design, fault)
 
@@ -70,8 +77,12 @@ pub fn flaw_of(design: Design, fault: Fault) -> Flaw? {
 pub fn first_flaw(design: Design) -> Flaw? {
   claim (result is none) == wins(design)
   claim if result is some(flaw) { is_real(design, flaw) }
+  claim if result is some(:alike(first, second)) { is_listed_before(design, first, second) }
 
-  for fault in design.rules.faults() {
+  faults = design.rules.faults()
+  for at, fault in faults {
+    invariant every earlier in 0..at { is_identified(design, faults[earlier]) }
+
     if flaw_of(design, fault) is some(flaw) { return flaw }
   }
 

@@ -1,25 +1,42 @@
 // The lemmas that lead from single bits to whole messages.
 part of flight
 
-proof fn a_wrong_word_garbles(flight: Flight, position: Int) {
-  require 0 <= position < flight.passages.size
-  require (position + 1) * flight.design.rules.bits <= flight.message.size * 8
-  require data_differs(
-    flight.design,
-    flight.passages[position].repaired,
-    flight.passages[position].stored,
+proof fn the_victim_damages_data(design: Design, flaw: Flaw) {
+  require verdict.first_flaw(design) == flaw
+
+  claim any bit in 0..design.rules.bits {
+    word_bit(repair.repair(design, flaw.victim().flips()), bit)
+  }
+
+  a_loser_is_ruined(design)
+  damage_ignores_the_data(design, 0, flaw.victim())
+  prove data_differs(
+    design,
+    repair.repair(design, repair.store(design, 0) ^ flaw.victim().flips()),
+    repair.store(design, 0),
   )
+  some_bit_differs(design, repair.repair(design, flaw.victim().flips()), 0)
+}
+
+proof fn a_damaged_word_garbles(flight: Flight, fault: Fault, position: Size) {
+  require is_garbled_at(flight.design, fault, position, flight.message.size)
+  require flight.design.rules.faults().get(first_turn(flight.design, flight.message) + position)
+    == fault
 
   claim flight.received() != flight.message.bytes
 
   bits = flight.design.rules.bits
-  passage = flight.passages[position]
-  some_bit_differs(flight.design, passage.repaired, passage.stored)
-  if range_list(0, bits)
-        .first_where(bit => word_bit(passage.repaired, bit) != word_bit(passage.stored, bit))
-      is some(bit) {
+  damage = repair.repair(flight.design, fault.flips())
+  if range_list(0, bits).first_where(
+    bit => word_bit(damage, bit) and position * bits + bit < flight.message.size * 8
+  ) is some(bit) {
     at = position * bits + bit
     prove at / bits == position and at % bits == bit by { cases bits }
+    prove position < flight.passages.size by { cases bits }
+    passage = flight.passages[position]
+    prove passage.fault == fault
+    damage_ignores_the_data(flight.design, u8.wrap(passage.stored), fault)
+    prove word_bit(passage.repaired, bit) != word_bit(passage.stored, bit)
     prove message_bit(flight.received(), at) != message_bit(flight.message, at)
   }
 }

@@ -15,17 +15,18 @@ proof fn a_missed_fault_ruins(design: Design, fault: Fault) {
   }
 }
 
-// The satellite blames the same fault for both, and that's wrong for at least one.
-proof fn one_twin_ruins(design: Design, first: Fault, second: Fault) {
+// The satellite blames the same fault for both, and it isn't the one that's listed later.
+proof fn the_later_twin_ruins(design: Design, first: Fault, second: Fault) {
   require design.rules.faults().has(first), design.rules.faults().has(second)
-  require first != second, design.alarms_of(first) == design.alarms_of(second)
+  require is_listed_before(design, first, second),
+    design.alarms_of(first) == design.alarms_of(second)
 
-  claim ruins(design, first) or ruins(design, second)
+  claim ruins(design, second)
 
   if design.alarms_of(first) == 0 {
-    a_missed_fault_ruins(design, first)
-  } else if diagnose(design, first.flips()) is some(blamed) {
-    a_wrong_guess_ruins(design, if blamed == first { second } else { first }, blamed)
+    a_missed_fault_ruins(design, second)
+  } else if diagnose(design, second.flips()) is some(blamed) {
+    a_wrong_guess_ruins(design, second, blamed)
   }
 }
 

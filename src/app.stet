@@ -65,6 +65,9 @@ fn App.message_to_send(self) -> Str {
 }
 
 pub fn App.open_message_box(edit self) {
+  claim @dialog == :message and @benches == old @benches
+  claim @outbox.message == old @outbox.message and @outbox.draft == @outbox.message
+
   @outbox.start_draft()
   @dialog = :message
 }

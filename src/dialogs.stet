@@ -22,6 +22,14 @@ const how_to_play = [
 ]
 
 pub fn show(edit app: App, dialog: Dialog) {
+  // No key in the message box touches a table, an undo step, a nudge or a star, launches or quits.
+  claim if dialog is :message {
+    app.benches == old app.benches and app.screen == old app.screen and ui.quit never called
+  }
+
+  claim app.outbox.message == old app.outbox.message
+    or (dialog is :message and ui.is_pressed(key: :enter) returned true)
+
   ui.dialog(dialog.name, dialog.title, width: :fixed(dialog.width), () => {
     ui.column(gap: 1, padding: (1, 0), () => match dialog {
       :help => help()

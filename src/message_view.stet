@@ -6,6 +6,8 @@ import ./outbox { Outbox, max_length }
 
 // Returns true when the draft has just been kept.
 pub fn show(edit outbox: Outbox) -> Bool {
+  claim outbox.message == old outbox.message or ui.is_pressed(key: :enter) returned true
+
   ui.text("Every launch will send this. Leave it empty, and each mission sends its own.")
   line([run(outbox.draft, look.strong), run(" ", Style { reverse: true })])
   ui.row(() => {

@@ -13,6 +13,9 @@ const height = 24
 
 // This runs again after every key or timer, so the state changes only inside a handler.
 pub fn show(edit app: App) {
+  claim app.outbox.message == old app.outbox.message
+    or (dialogs.show(dialog: :message) called and ui.is_pressed(key: :enter) returned true)
+
   ui.with_size((columns, rows) => {
     if columns < width or rows < height { return ask_for_room(app) }
     ui.column(height: :fill, padding: ((columns - width) / 2, (rows - height) / 2), () => {
@@ -31,6 +34,9 @@ fn ask_for_room(app: App) {
 }
 
 fn show_screen(edit app: App) {
+  // Only the message box can change the message.
+  claim app.outbox.message == old app.outbox.message
+
   match app.screen {
     :menu => menu_view.show(edit app)
     :bench => show_bench(edit app)

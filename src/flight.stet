@@ -183,10 +183,8 @@ pub proof fn most_flights_begin_at_the_first_fault(flight: Flight) {
   if verdict.first_flaw(design) is some(flaw)
       and design.rules.faults().find(flaw.victim()) is some(turn) {
     the_victim_damages_data(design, flaw)
-    prove (turn + 1) * design.rules.bits <= flight.message.size * 8 by { cases design.rules.bits }
+    prove (turn + 1) * design.rules.bits <= flight.message.size * 8
   }
-
-  prove first_turn(design, flight.message) == 0
 }
 
 pub proof fn a_losers_message_is_garbled(flight: Flight) {

@@ -10,12 +10,6 @@ proof fn the_victim_damages_data(design: Design, flaw: Flaw) {
 
   a_loser_is_ruined(design)
   damage_ignores_the_data(design, 0, flaw.victim())
-  prove data_differs(
-    design,
-    repair.repair(design, repair.store(design, 0) ^ flaw.victim().flips()),
-    repair.store(design, 0),
-  )
-  some_bit_differs(design, repair.repair(design, flaw.victim().flips()), 0)
 }
 
 proof fn a_damaged_word_garbles(flight: Flight, fault: Fault, position: Size) {
@@ -31,21 +25,12 @@ proof fn a_damaged_word_garbles(flight: Flight, fault: Fault, position: Size) {
     bit => word_bit(damage, bit) and position * bits + bit < flight.message.size * 8
   ) is some(bit) {
     at = position * bits + bit
-    prove at / bits == position and at % bits == bit by { cases bits }
-    prove position < flight.passages.size by { cases bits }
+    prove at / bits == position and at % bits == bit
     passage = flight.passages[position]
     prove passage.fault == fault
     damage_ignores_the_data(flight.design, u8.wrap(passage.stored), fault)
     prove word_bit(passage.repaired, bit) != word_bit(passage.stored, bit)
     prove message_bit(flight.received(), at) != message_bit(flight.message, at)
-  }
-}
-
-proof fn some_bit_differs(design: Design, a: Word, b: Word) {
-  require data_differs(design, a, b)
-
-  claim any bit in 0..8 {
-    bit < design.rules.bits and word_bit(a, bit) != word_bit(b, bit)
   }
 }
 

@@ -1,5 +1,5 @@
 // Plays the first mission in the built program, PROGRAM, on a terminal of its own, and then times
-// the slowest nudges.
+// the slowest nudges and sends the longest message.
 import exec
 import net
 import settings
@@ -67,6 +67,14 @@ fn main() {
   terminal.add("1234j".repeat(5).bytes)
   wait_for(terminal, edit screen, "Wires: 20/20")
   expect_prompt_nudge(terminal, edit screen, 16)
+
+  // Mission 1 has the smallest words, so this is the longest flight. It plays in real time.
+  message = "q 1nn?mts ".repeat(5) + "0123456789"
+  terminal.add("\x1bj\rm{message}too long".bytes)
+  wait_for(terminal, edit screen, "60/60")
+  terminal.add("\r\r".bytes)
+  wait_for(terminal, edit screen, "Radiation struck all 160 words")
+  wait_for(terminal, edit screen, "Received  {message} ")
   terminal.add("qy".bytes)
 
   // Read to the end, since it can't end while the terminal's buffer is full.

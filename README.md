@@ -20,9 +20,12 @@ Each row of the table is a check, and each column is a bit. A check sounds its a
 | `u`, `c` | Undo, clear |
 | `n` | Nudge: say how many changes the table is from a win, and which bit to look at. Again, name the wire and move to it |
 | `t` | Show a tip, and then `s` shows a solution |
+| `m` | Type a message of your own. Enter keeps it, and Esc leaves it as it was |
 | `?`, Esc, `q` | Help, back, quit |
 
 A win earns a ★. If a nudge has named one of the mission's wires before its first win, or its solution has been shown, it earns a ☆ instead. Both count as won. The tip and a first `n` are free.
+
+Your own message has up to 60 printable ASCII characters. Every mission sends it in place of its own, until you keep an empty one or the program ends. A short message doesn't make a mission easier: if it would end before your design's flaw is met, that flaw's fault strikes first.
 
 `q` asks first if any mission has a wire, a win or a step that can be undone. When a flight ends by itself, its verdict ignores Enter for half a second, so that a late skip doesn't dismiss it.
 
@@ -52,24 +55,28 @@ To win the first mission, press Enter, `1`, `3`, `j`, `2`, `3` and Enter.
 - Each mission's known solution wins, and is within its limits. The build works this out.
 - Whatever a word holds, a winning design undoes every listed fault in it. No design damages a word that wasn't struck.
 - A winning design brings any message home unchanged, though a listed fault strikes every word of it.
-- A rejected design garbles any message that has a full word for each listed fault. Every mission's message is that long.
-- Working out a launch can't crash, though showing it is only tested. It flies the chosen mission's design and message, so the message survives exactly when that design wins. It records a win for that mission alone, and takes none away.
+- A rejected design garbles any message, even one of a single letter.
+- The faults strike in their listed order, from the first, if the design wins or the message has a full word for each of them. Every mission's own message is that long.
+- Working out a launch can't crash, though showing it is only tested. It flies the chosen mission's design with your message, or with the mission's own if yours is empty, and that survives exactly when the design wins. It records a win for that mission alone, and takes none away.
 - A flight's count of garbled letters is the number that differ from those that were sent.
 - A request to quit brings up the question if any mission has a wire, a win or a step that can be undone, and changes none of those. Otherwise it quits at once.
-- A flight that ends by itself records when. Asking to continue within half a second of that time changes nothing, and asking later, or after a skip, moves on. Skipping or continuing never costs a table, an undo step or a win.
+- A flight that ends by itself records when, and so does a flight of one word, at its launch. Asking to continue within half a second of that time changes nothing, and asking later, or after a skip, moves on. Skipping or continuing never costs a table, an undo step or a win.
 - A nudge's count is exact for the table as it now is: a winner within the limits is just that many changes away, and none is nearer. It says that a table already wins exactly when it does.
 - A nudge's wire is the first by the rule in NOTES.md, and is never refused. Toggling it leaves the table one change nearer, and wins exactly when the count was 1.
 - Asking for a nudge changes no table, undo step, win or star. A first request doesn't move the cursor or count as help. A later one, unless the table wins, does both.
 - A mission has a star exactly when it's won. That's a ★ exactly when it wasn't helped before its first win, and it never changes. A mission stays helped, and moving, toggling, clearing, undoing and launching don't make it so. A request for the solution counts as help with that mission alone.
+- Your message, and the draft in its box, have at most 60 characters, all printable ASCII. Adding such a character puts it on the end if it fits, and any other is ignored. Erasing takes off just the last. The draft begins as your message, and keeping it drops only the spaces at its ends.
+- Your message changes only when the box is showing and Enter is pressed. Nothing that the box does with a key changes a table, an undo step, a nudge or a star, launches or quits.
 
 ## What's only tested
-The proofs stop at the game's state. They don't cover what's drawn from it, or which key does what.
+The proofs stop at the game's state. They don't cover what's drawn from it or, apart from that last rule, which key does what.
 - That the missions have the terms in the table above. The proofs take the terms as given, so one test repeats the table, and another fills each mission's table from the keyboard until its limits stop it.
 - The wiring screen: its table, gauges, lamps, marks, verdict and refusals, and moving, undoing and clearing. In all ten missions, they're compared after each key with a plain model, src/model.tests, which calls none of the game's code.
 - That `n` asks for a nudge on the wiring screen alone, what its line says, and that it lasts until the table changes. The model finds its own nudges by trying every set of changes, for any table in missions 1 and 3, and near a winner in the others.
 - That a nudge always answers, and within half a second. test/run.stet times the table with the longest search, mission 4's empty one, which takes about a tenth of a second.
 - That the solution is only shown by a request that counts as help, how the stars are drawn, and what the screens say that help costs.
-- The flight's screen, against the same model: the message, the word on view, the verdict and the number of garbled letters that it shows. A rejection ends on a word that its flaw ruined.
+- The flight's screen, against the same model: the message, the word on view, the verdict and the number of garbled letters that it shows. A rejection ends on a word that its flaw ruined, and a short message's faults begin at another turn only when that needs it.
+- That `m` opens the box on the wiring screen alone, and that no key gets past the box to the screen behind it. Which keys add, erase, keep and cancel, and what the box shows. That a message isn't an undo step, or work that `q` asks about. test/run.stet sends the longest message in the built program.
 - That what's right is green and what's wrong is red, and which faults and bits are highlighted. That `NO_COLOR=1` takes the wiring screen's colors away, and leaves its text and highlights.
 - That `q` makes the request to quit, that Enter asks to skip or continue, and that the half second is measured by the real clock. That the other keys work during it.
 - The order of the faults, and so which flaw is named and which of two alike faults is blamed.
@@ -86,6 +93,6 @@ Except in working out a launch, an index or a sum that isn't proved safe is chec
 | nearest | The search for a table's nearest winner, which a nudge follows |
 | proofs/ | The lemmas behind the claims of design, repair, flight and nearest |
 | missions | The ten missions and their solutions |
-| bench, playback, app | The state of the game |
-| view, menu_view, bench_view, flight_view, dialogs, look, wording | The screens and their keys |
+| bench, outbox, playback, app | The state of the game |
+| view, menu_view, bench_view, flight_view, message_view, dialogs, look, wording | The screens and their keys |
 | model.tests, player.tests | The plain model, and a player who presses keys, which the screens' tests share |

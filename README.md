@@ -46,6 +46,7 @@ To win the first mission, press Enter, `1`, `3`, `j`, `2`, `3` and Enter.
 | 10. Graduation Flight | 8 | 5 | yes | yes | 20 | 5 |
 
 ## What's proved
+### Designs
 - A mission lists every fault that its terms allow, once each, and no other: a flip of each data bit, of each check bit if those can fail, and of each two neighbors among them if it has double flips.
 - For any flip of one bit or two, a check sounds its alarm exactly when it watches an odd number of them.
 - A design is judged a winner when, and only when, every listed fault has its own distinct, nonempty set of alarms. No other design is recorded as a win.
@@ -53,30 +54,41 @@ To win the first mission, press Enter, `1`, `3`, `j`, `2`, `3` and Enter.
 - Each mission's table is always under that mission's own terms, whatever keys are pressed.
 - No design passes its wiring limits. A wire that fits is never refused, and toggling it changes no other. A refusal is for a limit that the wire would really pass.
 - Each mission's known solution wins, and is within its limits. The build works this out.
+
+### Flights
 - Whatever a word holds, a winning design undoes every listed fault in it. No design damages a word that wasn't struck.
 - A winning design brings any message home unchanged, though a listed fault strikes every word of it.
 - A rejected design garbles any message, even one of a single letter.
 - The faults strike in their listed order, from the first, if the design wins or the message has a full word for each of them. Every mission's own message is that long.
-- Working out a launch can't crash, though showing it is only tested. It flies the chosen mission's design with your message, or with the mission's own if yours is empty, and that survives exactly when the design wins. It records a win for that mission alone, and takes none away.
+- A launch flies the chosen mission's design with your message, or with the mission's own if yours is empty. The message survives exactly when the design wins.
+- A launch records a win for that mission alone, and takes none away. Working it out can't crash, though showing it is only tested.
 - A flight's count of garbled letters is the number that differ from those that were sent.
-- A request to quit brings up the question if any mission has a wire, a win or a step that can be undone, and changes none of those. Otherwise it quits at once.
-- A flight that ends by itself records when, and so does a flight of one word, at its launch. Asking to continue within half a second of that time changes nothing, and asking later, or after a skip, moves on. Skipping or continuing never costs a table, an undo step or a win.
+- For half a second after a flight ends by itself, asking to continue does nothing. Asking later, or after a skip, moves on. A flight of one word ends by itself as it's launched.
+- Skipping or continuing never costs a table, an undo step or a win.
+
+### Nudges and stars
 - A nudge's count is exact for the table as it now is: a winner within the limits is just that many changes away, and none is nearer. It says that a table already wins exactly when it does.
 - A nudge's wire is the first by the rule in NOTES.md, and is never refused. Toggling it leaves the table one change nearer, and wins exactly when the count was 1.
-- Asking for a nudge changes no table, undo step, win or star. A first request doesn't move the cursor or count as help. A later one, unless the table wins, does both.
-- A mission has a star exactly when it's won. That's a ★ exactly when it wasn't helped before its first win, and it never changes. A mission stays helped, and moving, toggling, clearing, undoing and launching don't make it so. A request for the solution counts as help with that mission alone.
-- Your message, and the draft in its box, have at most 60 characters, all printable ASCII. Adding such a character puts it on the end if it fits, and any other is ignored. Erasing takes off just the last. The draft begins as your message, and keeping it drops only the spaces at its ends.
-- Your message changes only when the box is showing and Enter is pressed. Nothing that the box does with a key changes a table, an undo step, a nudge or a star, launches or quits.
+- Asking for a nudge changes no table, undo step, win or star. A first request doesn't move the cursor or count as help. Asking again does both, unless the table wins.
+- A mission has a star exactly when it's won. That's a ★ exactly when it wasn't helped before its first win, and it never changes.
+- Asking for the solution counts as help with that mission alone, and a helped mission stays helped. Moving, toggling, clearing and undoing aren't help. That launching and reading the tip are free is only tested.
+
+### Your message, and quitting
+- Your message, and the draft in its box, have at most 60 characters, all printable ASCII.
+- The draft begins as your message. A printable ASCII character goes on its end if it fits, and any other is ignored. Erasing takes off just the last character. Keeping the draft drops only the spaces at its ends.
+- Your message changes only when the box is showing and Enter is pressed.
+- The box itself never changes a table, an undo step, a nudge or a star, and never launches or quits. It isn't proved that every key stays in the box. Ctrl-C still quits, and a key typed with Alt closes the box and can act on the wiring screen, which is a bug (see REVIEWS.md).
+- A request to quit asks first if any mission has a wire, a win or a step that can be undone, and changes none of those. Otherwise it quits at once.
 
 ## What's only tested
-The proofs stop at the game's state. They don't cover what's drawn from it or, apart from that last rule, which key does what.
+The proofs stop at the game's state. They don't cover what's drawn from it, or which key does what, except that only Enter can keep a message.
 - That the missions have the terms in the table above. The proofs take the terms as given, so one test repeats the table, and another fills each mission's table from the keyboard until its limits stop it.
 - The wiring screen: its table, gauges, lamps, marks, verdict and refusals, and moving, undoing and clearing. In all ten missions, they're compared after each key with a plain model, src/model.tests, which calls none of the game's code.
 - That `n` asks for a nudge on the wiring screen alone, what its line says, and that it lasts until the table changes. The model finds its own nudges by trying every set of changes, for any table in missions 1 and 3, and near a winner in the others.
 - That a nudge always answers, and within half a second. test/run.stet times the table with the longest search, mission 4's empty one, which takes about a tenth of a second.
 - That the solution is only shown by a request that counts as help, how the stars are drawn, and what the screens say that help costs.
 - The flight's screen, against the same model: the message, the word on view, the verdict and the number of garbled letters that it shows. A rejection ends on a word that its flaw ruined, and a short message's faults begin at another turn only when that needs it.
-- That `m` opens the box on the wiring screen alone, and that no key gets past the box to the screen behind it. Which keys add, erase, keep and cancel, and what the box shows. That a message isn't an undo step, or work that `q` asks about. test/run.stet sends the longest message in the built program.
+- That `m` opens the box on the wiring screen alone, and that keys typed without Alt don't get past the box to the screen behind it. Which keys add, erase, keep and cancel, and what the box shows. That a message isn't an undo step, or work that `q` asks about. test/run.stet sends the longest message in the built program.
 - That what's right is green and what's wrong is red, and which faults and bits are highlighted. That `NO_COLOR=1` takes the wiring screen's colors away, and leaves its text and highlights.
 - That `q` makes the request to quit, that Enter asks to skip or continue, and that the half second is measured by the real clock. That the other keys work during it.
 - The order of the faults, and so which flaw is named and which of two alike faults is blamed.

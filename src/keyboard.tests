@@ -1,0 +1,62 @@
+// These tests type at the real main, on a simulated machine, so keys arrive as a terminal's bytes.
+import tasks
+import extra/tui
+import server/scenarios { HostProcess }
+import ./main
+import ./player { backspace, enter, escape }
+
+// The running program, and its terminal, which has shown this many bytes of its output.
+type Game { process: HostProcess, pane: tui.Pane = tui.Pane.new(80, 24, 0), shown_bytes: Size = 0 }
+
+fn Game.start() -> Game {
+  var game = Game { process: scenarios.start_command("", has_terminal: true) }
+  expect game.send("").contains("First Light")
+  game
+}
+
+// Sends these bytes in one write, and returns the screen a fifth of a second later.
+fn Game.send(edit self, bytes: Str) -> Text {
+  @process.type_text(bytes)
+  _ = tasks.sleep(200ms)
+  output = @process.stdout_bytes()
+  _ = @pane.push(output[@shown_bytes..])
+  @shown_bytes = output.size
+  expect @process.exit_code() is none
+  @pane.frame(0).text()
+}
+
+fn alt(key: Str) -> Text { escape + key }
+
+// These keys lead from a fresh game to mission 1 with A, B and a free first nudge.
+const the_start = "\r1j2n"
+
+test "a key typed with Alt in the message box costs neither the draft, the table nor the star"
+    with scenarios {
+  scenarios.run(main.main, autostart: false, () => {
+    var game = Game.start()
+    bench = game.send(the_start)
+    expect bench.contains("2 changes from a win. Look at bit 3. (n again: the wire, for a ☆)")
+
+    box = game.send("mHi Dad")
+    expect box.contains("Hi Dad") and box.contains(" 6/60")
+    for key in ["n", "c", "1", "u", enter, "b", backspace] { expect game.send(alt(key)) == box }
+    expect game.send(" once").contains("11/60")
+    expect game.send(enter) == bench
+
+    verdict = game.send("3k3{enter}{enter}")
+    expect verdict.contains("Received  Hi Dad once ") and verdict.contains("all 30 words")
+    expect game.send(escape).contains("★ won")
+  })
+}
+
+test "Esc closes the message box, and a key that comes a moment later is a key of its own"
+    with scenarios {
+  scenarios.run(main.main, autostart: false, () => {
+    var game = Game.start()
+    bench = game.send(the_start)
+    _ = game.send("mHi Dad")
+    expect game.send(escape) == bench
+    expect game.send("c").contains("Wires: 0")
+    expect game.send("m").contains(" 0/60")
+  })
+}

@@ -3,7 +3,7 @@ import tasks
 import extra/tui
 import server/scenarios { HostProcess }
 import ./main
-import ./player { backspace, enter, escape }
+import ./player { alt, backspace, enter, escape, every_key_with_alt, the_start }
 
 // The running program, and its terminal, which has shown this many bytes of its output.
 type Game { process: HostProcess, pane: tui.Pane = tui.Pane.new(80, 24, 0), shown_bytes: Size = 0 }
@@ -25,10 +25,11 @@ fn Game.send(edit self, bytes: Str) -> Text {
   @pane.frame(0).text()
 }
 
-fn alt(key: Str) -> Text { escape + key }
-
-// These keys lead from a fresh game to mission 1 with A, B and a free first nudge.
-const the_start = "\r1j2n"
+fn Game.resize(edit self, columns: tui.Dimension, rows: tui.Dimension) -> Text {
+  @process.resize(columns, rows)
+  @pane.resize(columns, rows)
+  @send("")
+}
 
 test "a key typed with Alt in the message box costs neither the draft, the table nor the star"
     with scenarios {
@@ -58,5 +59,31 @@ test "Esc closes the message box, and a key that comes a moment later is a key o
     expect game.send(escape) == bench
     expect game.send("c").contains("Wires: 0")
     expect game.send("m").contains(" 0/60")
+  })
+}
+
+test "no key typed with Alt changes any screen or box, or ends the game" with scenarios {
+  (keys, shown) = each(
+    ("", "Wires: 2"),
+    (escape, "Missions: 0 of 10 won"),
+    (enter + enter, "DESIGN REJECTED"),
+    ("?", "How to play"),
+    ("t", "Your instructor says"),
+    ("ts", "One solution"),
+    ("q", "Leave the summer school?"),
+    ("mHi Dad", "Your message"),
+  )
+
+  (columns, rows) = each((80, 24), (40, 10))
+  scenarios.run(main.main, autostart: false, () => {
+    var game = Game.start()
+    _ = game.send(the_start)
+    whole = game.send(keys)
+    expect whole.contains(shown)
+
+    before = game.resize(columns, rows)
+    keys_that_act = every_key_with_alt().filter(key => game.send(key) != before)
+    expect keys_that_act == []
+    expect game.resize(80, 24) == whole
   })
 }

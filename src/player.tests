@@ -12,6 +12,25 @@ pub const down = "\x1b[B"
 pub const right = "\x1b[C"
 pub const left = "\x1b[D"
 
+// A terminal sends Alt and a key as Esc and that key.
+pub fn alt(key: Str) -> Text { escape + key }
+
+// Every key that a terminal sends as one byte, with or without Ctrl and Shift, and then a few wider
+// characters, the arrows, Shift-Tab, Delete, Page Up, Page Down, F1 and the keypad's Enter.
+pub fn every_key() -> List<Text> {
+  sequences = "[A [B [C [D [Z [3~ [5~ [6~ OP OM".words().map(ending => escape + ending)
+  List.filled_by(128, byte => "{Char(u8(byte))}") + ["é", "★"] + sequences
+}
+
+// Some terminals put Alt inside an arrow's or a page key's sequence instead.
+pub fn every_key_with_alt() -> List<Text> {
+  sequences = "[1;3A [1;3B [1;3C [1;3D [5;3~ [6;3~".words().map(ending => escape + ending)
+  every_key().map(key => alt(key)) + sequences
+}
+
+// These keys lead from a fresh game to mission 1 with A, B and a free first nudge.
+pub const the_start = "\r1j2n"
+
 pub const greeting = "Hello, Mom! I'm in orbit now."
 
 pub data Player { app: App, session: ui.Session }

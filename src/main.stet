@@ -15,8 +15,8 @@ data Options is cli.Cli {}
 // How long the program has to finish after a signal such as SIGTERM.
 const time_to_stop = 5s
 
-// The game reads single keys, so Esc and a quick second key are two keys.
-const key_options = ui.Options { uses_mouse: false, uses_alt: false }
+// An Esc that another key follows within 50 ms is read as that key with Alt.
+const key_options = ui.Options { uses_mouse: false, uses_alt: true }
 
 // Takes over the terminal, runs the view until it ends, and then puts the terminal back.
 fn run_on_screen(edit app: App) -> ui.Ending {

@@ -43,10 +43,22 @@ fn Player.frame(edit self) -> Frame {
   @session.render((edit provider) => with ui.View = edit provider { view.show(edit @app) })
 }
 
-// Returns the text on the screen after these keys.
-pub fn Player.press(edit self, keys: Str) -> Text {
-  @session.send_keys(keys, uses_alt: false)
+// Returns the text on the screen after a terminal has sent these bytes in one write.
+pub fn Player.send(edit self, bytes: Str) -> Text {
+  @session.send_keys(bytes)
   @frame().text()
+}
+
+// Returns the text on the screen after these keys. Each Esc is pressed by itself, and isn't Alt.
+pub fn Player.press(edit self, keys: Str) -> Text {
+  var start = 0
+  for at in 0..keys.size {
+    if keys[at] != '\x1b' or keys.get(at + 1) == '[' { continue }
+    _ = @send(keys[start..at + 1])
+    start = at + 1
+  }
+
+  @send(keys[start..])
 }
 
 // Returns the text on the screen once this long has passed, and then these keys are pressed.

@@ -14,6 +14,12 @@ fn wait_for(terminal: net.Conn, edit screen: tui.Pane, text: Str) {
   }
 }
 
+// Waits for the menu, since a key that came right after the Esc would count as typed with Alt.
+fn go_to_menu(terminal: net.Conn, edit screen: tui.Pane) {
+  terminal.add("\x1b".bytes)
+  wait_for(terminal, edit screen, "Missions: 1 of 10 won")
+}
+
 fn expect_prompt_nudge(terminal: net.Conn, edit screen: tui.Pane, count: Int) {
   asked_at = Clock.monotonic()
   terminal.add("n".bytes)
@@ -56,12 +62,14 @@ fn main() {
 
   // Mission 4 has the most winners, and all are equally far from its empty table, so the search
   // can skip none of them.
-  terminal.add("\x1bjj\r".bytes)
+  go_to_menu(terminal, edit screen)
+  terminal.add("jj\r".bytes)
   wait_for(terminal, edit screen, "Wires:  0/12")
   expect_prompt_nudge(terminal, edit screen, 12)
 
   // Mission 10 has the largest table.
-  terminal.add("\x1bjjjjjj\r".bytes)
+  go_to_menu(terminal, edit screen)
+  terminal.add("jjjjjj\r".bytes)
   wait_for(terminal, edit screen, "Wires:  0/20")
   expect_prompt_nudge(terminal, edit screen, 18)
   terminal.add("1234j".repeat(5).bytes)
@@ -70,7 +78,8 @@ fn main() {
 
   // Mission 1 has the smallest words, so this is the longest flight. It plays in real time.
   message = "q 1nn?mts ".repeat(5) + "0123456789"
-  terminal.add("\x1bj\rm{message}too long".bytes)
+  go_to_menu(terminal, edit screen)
+  terminal.add("j\rm{message}too long".bytes)
   wait_for(terminal, edit screen, "60/60")
   terminal.add("\r\r".bytes)
   wait_for(terminal, edit screen, "Radiation struck all 160 words")

@@ -19,6 +19,7 @@
 13. I have a ★ exactly when I won that mission before it was helped.
 14. Nothing that I type in the message box changes a table, an undo step, a nudge or a star, or launches a flight.
 15. My message changes only when I press Enter in its box.
+16. A key typed with Alt changes nothing, wherever I am.
 
 ## Other rules
 - A failing check bit is a flip of the check's stored parity bit, which sounds that check's alarm alone. It isn't a check that's stuck on or off.

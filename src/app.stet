@@ -23,6 +23,8 @@ pub type App {
   pub screen: Screen = :menu,
   pub dialog: Dialog? = none,
   pub outbox: Outbox = Outbox.new(),
+  // An Esc has arrived, and may yet turn out to be Alt.
+  pub is_escape_held: Bool = false,
 }
   claim @current < @benches.size == missions.size
 
@@ -48,6 +50,19 @@ pub fn App.won_count(self) -> Size { @benches.count(bench => bench.winner is not
 
 // Nothing is saved, so this is what quitting would lose.
 pub fn App.has_work(self) -> Bool { @benches.any(bench => bench.has_work()) }
+
+// Closes the dialog, or if there's none, goes from a flight to its table or from there to the menu.
+pub fn App.go_back(edit self) {
+  // It costs no table, undo step, nudge, star or message, and a dialog closes onto the same screen.
+  claim @benches == old @benches and @outbox == old @outbox and @dialog is none
+  claim if old @dialog is not none { @screen == old @screen }
+
+  if @dialog is not none {
+    @dialog = none
+  } else {
+    @screen = if @screen is :flight(_) { :bench } else { :menu }
+  }
+}
 
 pub fn App.show_solution(edit self) {
   // It's help with this mission, and with no other.

@@ -39,7 +39,7 @@ pub fn show(edit app: App, dialog: Dialog) {
       :message => if message_view.show(edit app.outbox) { app.dialog = none }
     })
 
-    if ui.is_pressed(:escape) or ui.is_pressed(:enter) { app.dialog = none }
+    if ui.is_pressed(:enter) { app.dialog = none }
     if dialog is not :message and ui.is_pressed(:char('q')) { request_quit(edit app) }
   })
 }

@@ -1,9 +1,9 @@
-// These tests type at the real main, on a simulated machine, so keys arrive as a terminal's bytes.
+// These tests send keys as a terminal does. Most run the real main, on a simulated machine.
 import tasks
 import extra/tui
 import server/scenarios { HostProcess }
 import ./main
-import ./player { alt, backspace, enter, escape, every_key_with_alt, the_start }
+import ./player { Player, alt, backspace, enter, escape, every_key_with_alt, the_start }
 
 // The running program, and its terminal, which has shown this many bytes of its output.
 type Game { process: HostProcess, pane: tui.Pane = tui.Pane.new(80, 24, 0), shown_bytes: Size = 0 }
@@ -85,5 +85,31 @@ test "no key typed with Alt changes any screen or box, or ends the game" with sc
     keys_that_act = every_key_with_alt().filter(key => game.send(key) != before)
     expect keys_that_act == []
     expect game.resize(80, 24) == whole
+  })
+}
+
+test "no key typed with Alt changes what the screen doesn't show, or a flight that's under way" {
+  var player = Player.new()
+  _ = player.press(the_start + each("", escape, enter, enter + enter, "?", "t", "q", "mHi Dad"))
+  for key in every_key_with_alt() {
+    before = copy player.app
+    _ = player.send(key)
+    expect player.app == before and not player.session.has_quit()
+  }
+}
+
+// Whether the message box is still open after an Esc, and then this key so much later.
+fn counts_as_alt(wait: Duration, key: Str) -> Bool {
+  var game = Game.start()
+  _ = game.send(the_start + "m")
+  game.process.type_text(escape)
+  _ = tasks.sleep(wait)
+  game.send(key).contains("Your message")
+}
+
+test "an Esc counts as Alt for about 50 ms" with scenarios {
+  key = each("c", escape)
+  scenarios.run(main.main, autostart: false, () => {
+    expect counts_as_alt(45ms, key) and not counts_as_alt(55ms, key)
   })
 }

@@ -2,6 +2,7 @@
 import extra/term_ui as ui
 import extra/tui { Frame, Style }
 import ./app { App }
+import ./keyboard
 import ./view
 
 pub const enter = "\r"
@@ -55,6 +56,8 @@ pub fn Player.press(edit self, keys: Str) -> Text {
   for at in 0..keys.size {
     if keys[at] != '\x1b' or keys.get(at + 1) == '[' { continue }
     _ = @send(keys[start..at + 1])
+    @session.advance(keyboard.escape_delay)
+    _ = @frame()
     start = at + 1
   }
 

@@ -4,6 +4,7 @@ import ./app { App }
 import ./bench_view
 import ./dialogs
 import ./flight_view
+import ./keyboard
 import ./look
 import ./menu_view
 
@@ -16,8 +17,11 @@ pub fn show(edit app: App) {
   claim app.outbox.message == old app.outbox.message
     or (dialogs.show(dialog: :message) called and ui.is_pressed(key: :enter) returned true)
 
+  is_escape_pressed = keyboard.is_escape_pressed(edit app.is_escape_held)
   ui.with_size((columns, rows) => {
-    if columns < width or rows < height { return ask_for_room(app) }
+    has_room = columns >= width and rows >= height
+    if is_escape_pressed and (has_room or app.dialog is not none) { app.go_back() }
+    if not has_room { return ask_for_room(app) }
     ui.column(height: :fill, padding: ((columns - width) / 2, (rows - height) / 2), () => {
       ui.column(width: :fixed(width), height: :fixed(height), () => show_screen(edit app))
     })
@@ -59,7 +63,6 @@ fn show_bench(edit app: App) {
   if ui.is_pressed(:enter) { app.launch(ui.elapsed()) }
   if ui.is_pressed(:char('t')) { app.dialog = :tip }
   if ui.is_pressed(:char('m')) { app.open_message_box() }
-  if ui.is_pressed(:escape) { app.screen = :menu }
 }
 
 fn show_flight(edit app: App) {
@@ -67,5 +70,4 @@ fn show_flight(edit app: App) {
   :flight(playback) = edit app.screen else panic("only a flight is shown as one")
   flight_view.show(edit playback)
   if ui.is_pressed(:enter) { app.skip_or_continue(ui.elapsed()) }
-  if ui.is_pressed(:escape) { app.screen = :bench }
 }

@@ -36,6 +36,16 @@ test "a terminal that's too small says so, and keys change nothing until it grow
   expect player.press("").contains("Wires: 0")
 }
 
+test "in a terminal that's too small, Esc closes a dialog, but doesn't leave the screen" {
+  var player = Player.at(1)
+  before = player.press(each("1", "1{enter}{enter}"))
+  _ = player.press(each("", "?", "q"))
+  player.session.resize((40, 10))
+  _ = player.press(escape + escape)
+  player.session.resize((80, 24))
+  expect player.press("") == before
+}
+
 test "a screen of any size can be drawn" (columns: u8, rows: u8) {
   var player = Player.new((Int(columns), Int(rows)))
   _ = player.press("")
@@ -424,10 +434,11 @@ test "no keys win a mission without a winning design, or pass a wiring limit" (
   }
 
   for choice in choices {
-    events = player.session.active_events()
+    // Esc is intercepted, so it isn't listed.
+    events = player.session.active_events() + [:key(:escape, :plain)]
     player.session.send_event(events[choice % events.size])
-    player.session.advance(100ms)
     expect not player.press("").contains("…")
+    expect not player.press_after(100ms, "").contains("…")
     if player.session.has_quit() { return }
 
     bench = player.app.bench()

@@ -3,7 +3,7 @@ import tasks
 import extra/tui
 import server/scenarios { HostProcess }
 import ./main
-import ./player { Player, alt, backspace, enter, escape, every_key_with_alt, the_start }
+import ./player { Player, alt, backspace, ctrl_c, enter, escape, every_key_with_alt, the_start }
 
 // The running program, and its terminal, which has shown this many bytes of its output.
 type Game { process: HostProcess, pane: tui.Pane = tui.Pane.new(80, 24, 0), shown_bytes: Size = 0 }
@@ -111,5 +111,40 @@ test "an Esc counts as Alt for about 50 ms" with scenarios {
   key = each("c", escape)
   scenarios.run(main.main, autostart: false, () => {
     expect counts_as_alt(45ms, key) and not counts_as_alt(55ms, key)
+  })
+}
+
+test "Ctrl-C closes the message box, and costs no table, win or message" with scenarios {
+  scenarios.run(main.main, autostart: false, () => {
+    var game = Game.start()
+    _ = game.send("{enter}13j23{enter}{enter}")
+    _ = game.send(escape)
+    bench = game.send("mHi{enter}")
+    expect bench.contains("Wires: 4") and bench.contains("★ won")
+    expect game.send("m Dad").contains(" 6/60")
+    expect game.send(ctrl_c) == bench
+
+    box = game.send("m")
+    expect box.contains("│  Hi  ") and box.contains(" 2/60")
+    expect game.send(ctrl_c) == bench
+
+    game.process.type_text(ctrl_c)
+    expect game.process.wait_for_exit(1s) == 130
+  })
+}
+
+test "Ctrl-C closes the message box in a terminal that's too small, but quits from the tip"
+    with scenarios {
+  scenarios.run(main.main, autostart: false, () => {
+    var game = Game.start()
+    bench = game.send(the_start)
+    _ = game.send("mHi Dad")
+    _ = game.resize(40, 10)
+    _ = game.send(ctrl_c)
+    expect game.resize(80, 24) == bench
+    expect game.send("t").contains("Your instructor says")
+
+    game.process.type_text(ctrl_c)
+    expect game.process.wait_for_exit(1s) == 130
   })
 }

@@ -8,6 +8,7 @@ import ./view
 pub const enter = "\r"
 pub const escape = "\x1b"
 pub const backspace = "\x7f"
+pub const ctrl_c = "\x03"
 pub const up = "\x1b[A"
 pub const down = "\x1b[B"
 pub const right = "\x1b[C"

@@ -1,4 +1,5 @@
 // These tests type in the message box, on a Session.
+import extra/tui
 import ./player { Player, backspace, down, enter, escape, greeting, left, rows_of }
 
 // The draft and its length, as the box shows them.
@@ -97,6 +98,45 @@ test "an open box keeps its draft, and its q, while the terminal is too small" {
 
   player.session.resize((80, 24))
   expect box_on(player.press("")) == ("Iraq", "4/60")
+}
+
+fn every_named_key() -> List<tui.Key> {
+  keys: List<tui.Key> = [
+    :enter,
+    :tab,
+    :backspace,
+    :escape,
+    :up,
+    :down,
+    :left,
+    :right,
+    :home,
+    :end,
+    :page_up,
+    :page_down,
+    :insert,
+    :delete,
+  ]
+
+  characters = List.filled_by(95, at => tui.Key.char(Char(u8(' ' + at))))
+  keys + characters + List.filled_by(12, at => tui.Key.function(at + 1))
+}
+
+test "no key in the box, with any modifiers, ends the game or changes anything behind the box" {
+  mods = each(tui.Mods.all)
+  var player = Player.at(1)
+  _ = player.press("13j23{enter}{escape}2nmHi Dad")
+  before = copy player.app
+  player.session.resize(each((80, 24), (40, 10), (0, 0)))
+  for key in every_named_key() {
+    player.app = before
+    _ = player.press("")
+    player.session.send_event(:key(key, mods))
+    _ = player.press("")
+    _ = player.press_after(100ms, "")
+    expect not player.session.has_quit()
+    expect player.app.screen is :bench and player.app.benches == before.benches
+  }
 }
 
 type Choices = List<u8> where it.size <= 90

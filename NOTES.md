@@ -17,7 +17,7 @@
 11. A nudge's count is exact: no winner is nearer, and doing what the nudges say wins in just that many changes, none of them refused.
 12. Asking for a nudge never changes a table, an undo step or a win.
 13. I have a ★ exactly when I won that mission before it was helped.
-14. Nothing that I type in the message box changes a table, an undo step, a nudge or a star, or launches a flight.
+14. No key that I press in the message box ends the game, launches a flight, or changes a table, an undo step, a nudge or a star.
 15. My message changes only when I press Enter in its box.
 16. A key typed with Alt changes nothing, wherever I am.
 
@@ -39,11 +39,11 @@
 - A rejection shows the flaw of the first listed fault that has one, and a word that this flaw ruined.
 - When a flight reaches its last word by itself, Enter does nothing to its verdict for the next half second, win or lose. Such an Enter isn't kept for later, and doesn't lengthen the wait. Every other key works at once, and so does an Enter that closes a dialog. A flight that was skipped by Enter has no wait. A flight of one word ends by itself as it's launched.
 - `m` opens the box "Your message" only on the wiring screen, with no dialog open and in a terminal that's large enough. The box holds the message that I last kept, which is empty at first, and shows all of it and its length, as in "29/60".
-- In the box, each character from space to `~` goes on the end, up to 60, and does nothing else. Any more, and any others, are ignored, and the same goes for a paste and its line breaks. Backspace takes off the last. Enter keeps the message without the spaces at its ends, Esc leaves it as it was, and both close the box. Ctrl-C still quits.
+- In the box, each character from space to `~` goes on the end, up to 60, and does nothing else. Any more, and any others, are ignored, and the same goes for a paste and its line breaks. Backspace takes off the last. Enter keeps the message without the spaces at its ends, Esc and Ctrl-C leave it as it was, and all three close the box, even in a terminal that's too small.
 - A launch in any mission sends my message, or the mission's own if mine is empty. Mine lasts until the program ends, and isn't an undo step, help, or work that `q` asks about.
 - The wiring screen mentions `m` below the briefing, since the key bar is full. The help mentions it too.
 - Nothing is saved, and every mission is open from the start. Each mission keeps its table and its undo steps until the program ends.
-- `q` asks first if any mission has a wire, a win or a step that can be undone, and otherwise quits at once. Ctrl-C doesn't ask.
+- `q` asks first if any mission has a wire, a win or a step that can be undone, and otherwise quits at once. Outside the message box, Ctrl-C quits without asking, with status 130.
 - A tip should give a method that usually works, and stop short of the table. Mission 6's briefing is the one that says that the order of the columns matters.
 - The colors are chosen for a dark background. `NO_COLOR=1` turns them off, and loses no information.
 - In a terminal that's too small, the game asks for more room, and keys don't change the table. A message box that's already open stays open, and still takes `q` as a letter.

@@ -40,6 +40,9 @@ pub fn show(edit app: App, dialog: Dialog) {
     })
 
     if ui.is_pressed(:enter) { app.dialog = none }
+
+    // Anywhere else, the library quits at Ctrl-C.
+    if dialog is :message and ui.is_pressed(:char('c'), mods: :ctrl) { app.dialog = none }
     if dialog is not :message and ui.is_pressed(:char('q')) { request_quit(edit app) }
   })
 }

@@ -1,6 +1,6 @@
 // These tests type in the message box, on a Session.
 import extra/tui
-import ./player { Player, backspace, down, enter, escape, greeting, left, rows_of }
+import ./player { Player, backspace, ctrl_c, down, enter, escape, greeting, left, rows_of }
 
 // The draft and its length, as the box shows them.
 fn box_on(screen: Str) -> (Text, Text) {
@@ -24,6 +24,7 @@ test box_after {
   "mabc\x7f\x08d"               => ("ad", "2/60")
   "maé★\t\x1b[D\x1b[3~\x01b"    => ("ab", "2/60")
   "m\x1b[200~q é\r\n1\x1b[201~" => ("q 1", "3/60")
+  "mabc\x03m"                   => ("", "0/60")
   "mabc\x1bm"                   => ("", "0/60")
   "m a  b \rm"                  => ("a  b", "4/60")
   "mabc\r\x1bj\rm"              => ("abc", "3/60")
@@ -151,14 +152,15 @@ test "after any keys, the box agrees with a plain model, and the game is as it w
   for choice in choices {
     key = match choice % 128 {
       0..=3 => enter
-      4..=5 => escape
+      4 => escape
+      5 => ctrl_c
       6..=13 => backspace
       14..=17 => ["é", "\t", left, down][choice % 4]
       18..=31 | 127 => " "
       else => "{Char(choice % 128)}"
     }
 
-    if key == enter or key == escape {
+    if key == enter or key == escape or key == ctrl_c {
       expect player.press(key) == bench
       if key == enter { kept = draft.trim_chars(" ") }
       draft = copy kept

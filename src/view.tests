@@ -1,6 +1,8 @@
 // These tests play the game on a Session, which runs the view with no terminal.
 import ./missions { missions }
-import ./player { Player, down, enter, escape, keys_for, left, right, rows_of, unwrapped, up }
+import ./player {
+  Player, ctrl_c, down, enter, escape, keys_for, left, right, rows_of, unwrapped, up,
+}
 import ./verdict
 
 fn screen_after(keys: Str, mission: Int = 1) -> Text {
@@ -392,6 +394,14 @@ test quits_after {
   "1cqy"             => true
   "1cuuq"            => true
   "13j23\r\x1buuuuq" => false
+}
+
+test "outside the message box, Ctrl-C quits at once" {
+  var player = Player.at(1)
+  _ = player.press("1" + each("", escape, enter, enter + enter, "?", "t", "ts", "q", "m{enter}"))
+  player.session.resize(each((80, 24), (40, 10)))
+  _ = player.press(ctrl_c)
+  expect player.session.has_quit()
 }
 
 test "q asks about a table that was cleared, and undo then brings it back" {

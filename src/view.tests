@@ -313,6 +313,36 @@ test "mission 6 is the one that says that the order of the columns matters" {
   expect briefing_shown(8).ends_with("and you need 13 of them.")
 }
 
+test "mission 8's tip says how to avoid the dead end, and following it earns a star" {
+  var player = Player.at(8)
+  box = text_between(player.press("t"), 12, 68)
+  expect box.contains(
+    "If every column is as cheap as it can be, nothing fits bit 7. So give bit 1 one wire and bit 2 "
+      + "all four. Then work from left to right, taking a cheapest column that doesn't clash. Each "
+      + "new column uses up two sets of alarms: its own, and its difference from the column before."
+  )
+
+  expect box.contains("costs the mission's ★") and box.contains("s show a solution Esc close")
+
+  _ = player.press(escape)
+  expect player.wire("A, ABCD, C, D, B, AC, BC").contains("Wires: 12/12")
+  expect player.press(enter + enter).contains("MISSION WON")
+  expect player.press(escape).contains("★ won")
+}
+
+test "mission 8's solution follows its tip, and the former one still wins" {
+  var player = Player.at(8)
+
+  // Read downward, it's A, ABCD, B, C, D, AB, AD.
+  expect text_between(player.press("ts"), 19, 61)
+    .contains("A ● ● · · · ● ● B · ● ● · · ● · C · ● · ● · · · D · ● · · ● · ●")
+
+  _ = player.press(escape)
+  _ = player.wire("A, B, C, D, AC, BCD, AD")
+  expect player.press(enter + enter).contains("MISSION WON")
+  expect player.press(escape).contains("☆ won with help")
+}
+
 test "mission 9's tip says how to order the columns" {
   expect text_between(screen_after("t", mission: 9), 12, 68).contains(
     "The check bits already use A, B, A+B, B+C and so on. Give each data bit its own two checks "

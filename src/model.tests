@@ -86,7 +86,7 @@ type Wire = (Int, Int)
 
 // Whether a table wins within its limits. A nudge tries a great many tables, so here each column is
 // a number, with a binary digit for each check.
-fn is_winner(rules: Rules, columns: [Int]) -> Bool {
+pub fn is_winner(rules: Rules, columns: [Int]) -> Bool {
   rows = List.filled_by(rules.checks, check => columns.sum(column => (column >> check) % 2))
   if rules.max_wires is some(limit) and rows.sum() > limit { return false }
   if rules.max_wires_per_check is some(limit) and rows.any(row => row > limit) { return false }

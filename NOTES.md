@@ -20,6 +20,7 @@
 14. No key that I press in the message box ends the game, launches a flight, or changes a table, an undo step, a nudge or a star.
 15. My message changes only when I press Enter in its box.
 16. A key typed with Alt changes nothing, wherever I am.
+17. Every table that follows mission 8's tip wins.
 
 ## Other rules
 - A failing check bit is a flip of the check's stored parity bit, which sounds that check's alarm alone. It isn't a check that's stuck on or off.
@@ -44,6 +45,6 @@
 - The wiring screen mentions `m` below the briefing, since the key bar is full. The help mentions it too.
 - Nothing is saved, and every mission is open from the start. Each mission keeps its table and its undo steps until the program ends.
 - `q` asks first if any mission has a wire, a win or a step that can be undone, and otherwise quits at once. Outside the message box, Ctrl-C quits without asking, with status 130.
-- A tip should give a method that usually works, and stop short of the table. Mission 6's briefing is the one that says that the order of the columns matters.
+- A tip should give a method that usually works, and stop short of the table, though the first two missions' tips may spell one out. Mission 8's solution follows its tip. Mission 6's briefing is the one that says that the order of the columns matters.
 - The colors are chosen for a dark background. `NO_COLOR=1` turns them off, and loses no information.
 - In a terminal that's too small, the game asks for more room, and keys don't change the table. A message box that's already open stays open, and still takes `q` as a letter.

@@ -114,10 +114,12 @@ pub const missions: List<Mission> = [
     title: "Solar Flare",
     briefing: "The Sun is waking up. Four checks can make 15 sets of alarms, and you need 13 of "
       + "them.",
-    tip: "Work from left to right. Each new column uses up two sets of alarms: its own, and its "
-      + "difference from the column before.",
+    tip: "If every column is as cheap as it can be, nothing fits bit 7. So give bit 1 one wire and "
+      + "bit 2 all four. Then work from left to right, taking a cheapest column that doesn't clash. "
+      + "Each new column uses up two sets of alarms: its own, and its difference from the column "
+      + "before.",
     rules: Rules { bits: 7, checks: 4, has_double_flips: true, max_wires: 12 },
-    solution_picture: "x...x.x .x...x. ..x.xx. ...x.xx",
+    solution_picture: "xx...xx .xx..x. .x.x... .x..x.x",
     message: "AURORA OVER BOTH POLES, WISH YOU WERE HERE",
   },
   Mission {

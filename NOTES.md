@@ -1,7 +1,7 @@
 # Notes
 
 ## Open questions about the spec
-- A student's message can be so short that it ends before a rejected design's flaw is met, and would arrive whole. The ticket doesn't say what happens then. Rule 6 is kept, by having the flaw's fault strike first. Would you rather have such a message repeated or padded?
+None.
 
 ## Rules that must always hold
 1. A check sounds its alarm exactly when an odd number of the bits that it watches have flipped.
@@ -35,12 +35,13 @@
 - A mission that's first won after it was helped has a ☆, which the menu then explains. Nothing later changes either star, and both count for the menu's total and for graduating.
 - A first nudge says that the wire costs the ★ for just as long as the mission is neither helped nor won.
 - Any design can be launched, in any mission. Every word of the message is struck, by the listed faults in turn, so luck plays no part.
-- The turns begin with the first listed fault, unless a rejected design's flaw would then garble no letter, because my message is too short. They then begin with the fault that's missed, or with the second of the two that look alike. The message is never lengthened.
+- The turns begin with the first listed fault, unless a rejected design's flaw would then garble no letter, because my message is too short. They then begin with the fault that's missed, or with the second of the two that look alike. The message is never repeated or padded.
 - When two faults look alike, the satellite blames the one that's listed first. When no listed fault fits the alarms, it changes nothing.
 - A rejection shows the flaw of the first listed fault that has one, and a word that this flaw ruined.
 - When a flight reaches its last word by itself, Enter does nothing to its verdict for the next half second, win or lose. Such an Enter isn't kept for later, and doesn't lengthen the wait. Every other key works at once, and so does an Enter that closes a dialog. A flight that was skipped by Enter has no wait. A flight of one word ends by itself as it's launched.
 - `m` opens the box "Your message" only on the wiring screen, with no dialog open and in a terminal that's large enough. The box holds the message that I last kept, which is empty at first, and shows all of it and its length, as in "29/60".
-- In the box, each character from space to `~` goes on the end, up to 60, and does nothing else. Any more, and any others, are ignored, and the same goes for a paste and its line breaks. Backspace takes off the last. Enter keeps the message without the spaces at its ends, Esc and Ctrl-C leave it as it was, and all three close the box, even in a terminal that's too small.
+- In the box, each character from space to `~` goes on the end, up to 60, and does nothing else. Any more, and any others, are ignored, and the same goes for a paste and its line breaks, if the terminal marks it as a paste. Backspace takes off the last. Enter keeps the message without the spaces at its ends, Esc and Ctrl-C leave it as it was, and all three close the box, even in a terminal that's too small.
+- Ctrl-Z suspends the game, even in the message box, and nothing is lost when it's resumed.
 - A launch in any mission sends my message, or the mission's own if mine is empty. Mine lasts until the program ends, and isn't an undo step, help, or work that `q` asks about.
 - The wiring screen mentions `m` below the briefing, since the key bar is full. The help mentions it too.
 - Nothing is saved, and every mission is open from the start. Each mission keeps its table and its undo steps until the program ends.

@@ -20,14 +20,20 @@ Each row of the table is a check, and each column is a bit. A check sounds its a
 | `u`, `c` | Undo, clear |
 | `n` | Nudge: say how many changes the table is from a win, and which bit to look at. Again, name the wire and move to it |
 | `t` | Show a tip, and then `s` shows a solution |
-| `m` | Type a message of your own. Enter keeps it, and Esc leaves it as it was |
+| `m` | Type a message of your own. Enter keeps it, and Esc or Ctrl-C leaves it as it was |
 | `?`, Esc, `q` | Help, back, quit |
+| Ctrl-C | Quit without asking, except in the message box |
 
 A win earns a ★. If a nudge has named one of the mission's wires before its first win, or its solution has been shown, it earns a ☆ instead. Both count as won. The tip and a first `n` are free.
 
 Your own message has up to 60 printable ASCII characters. Every mission sends it in place of its own, until you keep an empty one or the program ends. A short message doesn't make a mission easier: if it would end before your design's flaw is met, that flaw's fault strikes first.
 
 `q` asks first if any mission has a wire, a win or a step that can be undone. When a flight ends by itself, its verdict ignores Enter for half a second, so that a late skip doesn't dismiss it.
+
+A key typed with Alt does nothing, on any screen or in any box. What a terminal sends sets some limits:
+- It sends Alt and a key just as it sends Esc and that key. So an Esc that another key follows within about 50 ms counts as Alt, and both are ignored.
+- A key that the terminal library doesn't know, such as the keypad's 5 with Num Lock off, never reaches the game. If a terminal sends it after an Esc for Alt, the Esc counts by itself.
+- A paste that the terminal doesn't mark as one can't be told from typing, so its line break is an Enter.
 
 To win the first mission, press Enter, `1`, `3`, `j`, `2`, `3` and Enter.
 
@@ -77,7 +83,8 @@ To win the first mission, press Enter, `1`, `3`, `j`, `2`, `3` and Enter.
 - Your message, and the draft in its box, have at most 60 characters, all printable ASCII.
 - The draft begins as your message. A printable ASCII character goes on its end if it fits, and any other is ignored. Erasing takes off just the last character. Keeping the draft drops only the spaces at its ends.
 - Your message changes only when the box is showing and Enter is pressed.
-- The box itself never changes a table, an undo step, a nudge or a star, and never launches or quits. It isn't proved that every key stays in the box. Ctrl-C still quits, and a key typed with Alt closes the box and can act on the wiring screen, which is a bug (see REVIEWS.md).
+- The box itself never changes a table, an undo step, a nudge or a star, and never launches or quits. That every key stays in the box, even Ctrl-C, is only tested.
+- Going back changes no table, undo step, nudge, star or message. If a box is open, it only closes that.
 - A request to quit asks first if any mission has a wire, a win or a step that can be undone, and changes none of those. Otherwise it quits at once.
 
 ## What's only tested
@@ -88,14 +95,15 @@ The proofs stop at the game's state. They don't cover what's drawn from it, or w
 - That a nudge always answers, and within half a second. test/run.stet times the table with the longest search, mission 4's empty one, which takes about a tenth of a second.
 - That the solution is only shown by a request that counts as help, how the stars are drawn, and what the screens say that help costs.
 - The flight's screen, against the same model: the message, the word on view, the verdict and the number of garbled letters that it shows. A rejection ends on a word that its flaw ruined, and a short message's faults begin at another turn only when that needs it.
-- That `m` opens the box on the wiring screen alone, and that keys typed without Alt don't get past the box to the screen behind it. Which keys add, erase, keep and cancel, and what the box shows. That a message isn't an undo step, or work that `q` asks about. test/run.stet sends the longest message in the built program.
+- That `m` opens the box on the wiring screen alone, and that no key there, with any modifiers, ends the game or gets past the box to the screen behind it. Which keys add, erase, keep and cancel, and what the box shows. That a message isn't an undo step, or work that `q` asks about. test/run.stet sends the longest message in the built program.
+- That a key typed with Alt changes nothing. Every ASCII key, the arrows and a few others are tried on each screen and in each box, by running the real main on a simulated terminal. That Esc by itself goes back, and that Ctrl-C closes the message box and quits anywhere else.
 - That what's right is green and what's wrong is red, and which faults and bits are highlighted. That `NO_COLOR=1` takes the wiring screen's colors away, and leaves its text and highlights.
 - That `q` makes the request to quit, that Enter asks to skip or continue, and that the half second is measured by the real clock. That the other keys work during it.
 - The order of the faults, and so which flaw is named and which of two alike faults is blamed.
-- That six of the seven tables that follow mission 9's tip win.
+- That all 48 tables that follow mission 8's tip win, with no dead end on the way, and that six of the seven that follow mission 9's do. In the other missions, that most students win who take a cheapest column that doesn't clash, in the tip's order.
 - The menu, the briefings, the dialogs, quitting and small terminals. The tests win all ten missions from the keyboard, and test/run.stet plays the first in the built program.
 
-Except in working out a launch, an index or a sum that isn't proved safe is checked at run time. Nothing checks that the colors are easy to read in your terminal, or that the briefings and the other tips give good advice.
+Except in working out a launch, an index or a sum that isn't proved safe is checked at run time. Nothing checks that the colors are easy to read in your terminal, or that the briefings and the tips are easy to follow.
 
 ## The code
 | In src/ | What it has |
@@ -107,4 +115,5 @@ Except in working out a launch, an index or a sum that isn't proved safe is chec
 | missions | The ten missions and their solutions |
 | bench, outbox, playback, app | The state of the game |
 | view, menu_view, bench_view, flight_view, message_view, dialogs, look, wording | The screens and their keys |
+| keyboard | Ignoring Alt, and telling it from Esc |
 | model.tests, player.tests | The plain model, and a player who presses keys, which the screens' tests share |

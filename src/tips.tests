@@ -56,3 +56,13 @@ test "every table that follows mission 8's tip wins, and none meets a dead end o
   expect tables.size == 48
   expect tables.has(mission.solution().columns()[..7].map(column => Int(column)))
 }
+
+test "as mission 8's tip says, nothing fits bit 7 if every column is as cheap as it can be" {
+  mission = Mission { ..missions[7], tip: "" }
+  var tables: List<Table> = [[]]
+  for _ in 0..6 {
+    tables = tables.flat_map(columns => next_tables(mission, columns))
+  }
+
+  expect tables.size == 24 and tables.all(columns => next_tables(mission, columns).is_empty())
+}

@@ -22,11 +22,12 @@ Each row of the table is a check, and each column is a bit. A check sounds its a
 | `t` | Show a tip, and then `s` shows a solution |
 | `m` | Type a message of your own. Enter keeps it, and Esc or Ctrl-C leaves it as it was |
 | `?`, Esc, `q` | Help, back, quit |
-| Ctrl-C | Quit without asking, except in the message box |
+| Ctrl-C | Quit without asking, with status 130, except in the message box |
+| Ctrl-Z | Suspend the game, even in the message box. Nothing is lost when it's resumed |
 
-A win earns a ★. If a nudge has named one of the mission's wires before its first win, or its solution has been shown, it earns a ☆ instead. Both count as won. The tip and a first `n` are free.
+A win earns a ★. If a nudge has named one of the mission's wires before its first win, or its solution has been shown, it earns a ☆ instead. Both count as won, for the menu's total and for graduating. The tip and a first `n` are free.
 
-Your own message has up to 60 printable ASCII characters. Every mission sends it in place of its own, until you keep an empty one or the program ends. A short message doesn't make a mission easier: if it would end before your design's flaw is met, that flaw's fault strikes first.
+Your own message has up to 60 printable ASCII characters, and typing one isn't help. Every mission sends it in place of its own, until you keep an empty one or the program ends. A short message doesn't make a mission easier: if it would end before your design's flaw is met, that flaw's fault strikes first.
 
 `q` asks first if any mission has a wire, a win or a step that can be undone. When a flight ends by itself, its verdict ignores Enter for half a second, so that a late skip doesn't dismiss it.
 

@@ -91,7 +91,7 @@ To win the first mission, press Enter, `1`, `3`, `j`, `2`, `3` and Enter.
 ## What's only tested
 The proofs stop at the game's state. They don't cover what's drawn from it, or which key does what, except that only Enter can keep a message.
 - That the missions have the terms in the table above. The proofs take the terms as given, so one test repeats the table, and another fills each mission's table from the keyboard until its limits stop it.
-- The wiring screen: its table, gauges, lamps, marks, verdict and refusals, and moving, undoing and clearing. In all ten missions, they're compared after each key with a plain model, src/model.tests, which calls none of the game's code.
+- The wiring screen: its table, gauges, lamps, marks, verdict and refusals, and moving, undoing and clearing. In all ten missions, they're compared after each key with a plain model, src/support/model.tests, which calls none of the game's code.
 - That `n` asks for a nudge on the wiring screen alone, what its line says, and that it lasts until the table changes. The model finds its own nudges by trying every set of changes, for any table in missions 1 and 3, and near a winner in the others.
 - That a nudge always answers, and within half a second. test/run.stet times the table with the longest search, mission 4's empty one, which takes about a tenth of a second.
 - That the solution is only shown by a request that counts as help, how the stars are drawn, and what the screens say that help costs.
@@ -117,4 +117,4 @@ Except in working out a launch, an index or a sum that isn't proved safe is chec
 | bench, outbox, playback, app | The state of the game |
 | view, menu_view, bench_view, flight_view, message_view, dialogs, look, wording | The screens and their keys |
 | keyboard | Ignoring Alt, and telling it from Esc |
-| model.tests, player.tests | The plain model, and a player who presses keys, which the screens' tests share |
+| support/ | The plain model, and a player who presses keys, which the screens' tests share |

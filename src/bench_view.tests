@@ -1,7 +1,9 @@
 // These tests compare all that the wiring screen says about a design with the plain model.
 import ./missions { missions }
-import ./model { Advice, Model }
-import ./player { Player, down, enter, escape, keys_for, left, right, rows_of, unwrapped, up }
+import ./support/model { Advice, Model }
+import ./support/player {
+  Player, down, enter, escape, keys_for, left, right, rows_of, unwrapped, up,
+}
 
 // The keys that the model knows. Those that toggle come most often.
 const keys = "12345678 12345678 jjjkhluuc"

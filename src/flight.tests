@@ -1,5 +1,5 @@
 import ./missions { Mission, missions }
-import ./model { Model }
+import ./support/model { Model }
 import ./rules { BitCount, Rules, Slot }
 import ./verdict
 

@@ -1,7 +1,7 @@
 // These tests compare all that the flight's screen says with the plain model.
 import ./missions { missions }
-import ./model { Model, Trip, in_words }
-import ./player {
+import ./support/model { Model, Trip, in_words }
+import ./support/player {
   Player, backspace, enter, escape, greeting, keys_for, left, right, rows_of, unwrapped,
 }
 

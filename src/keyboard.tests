@@ -3,7 +3,9 @@ import tasks
 import extra/tui
 import server/scenarios { HostProcess }
 import ./main
-import ./player { Player, alt, backspace, ctrl_c, enter, escape, every_key_with_alt, the_start }
+import ./support/player {
+  Player, alt, backspace, ctrl_c, enter, escape, every_key_with_alt, the_start,
+}
 
 // The running program, and its terminal, which has shown this many bytes of its output.
 type Game { process: HostProcess, pane: tui.Pane = tui.Pane.new(80, 24, 0), shown_bytes: Size = 0 }

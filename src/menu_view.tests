@@ -1,4 +1,4 @@
-import ./player { Player, enter, escape, keys_for, rows_of }
+import ./support/player { Player, enter, escape, keys_for, rows_of }
 
 test "the menu gives each mission's terms, and stars only those that were won" {
   // Mission 3 is won and then cleared, and mission 4 is rejected.

@@ -1,6 +1,6 @@
 // These tests type in the message box, on a Session.
 import extra/tui
-import ./player { Player, backspace, ctrl_c, down, enter, escape, greeting, left, rows_of }
+import ./support/player { Player, backspace, ctrl_c, down, enter, escape, greeting, left, rows_of }
 
 // The draft and its length, as the box shows them.
 fn box_on(screen: Str) -> (Text, Text) {

@@ -1,6 +1,6 @@
 import random
 import ./missions { missions }
-import ./model { Advice, Model }
+import ./support/model { Advice, Model }
 
 fn expect_agreement(design: Design) {
   var model = Model { rules: design.rules }

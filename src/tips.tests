@@ -2,7 +2,7 @@
 // model.
 import random
 import ./missions { Mission, missions }
-import ./model
+import ./support/model
 
 // The columns that are wired so far, each with a binary digit for each check.
 type Table = List<Int>

@@ -1,6 +1,6 @@
 // These tests play the game on a Session, which runs the view with no terminal.
 import ./missions { missions }
-import ./player {
+import ./support/player {
   Player, ctrl_c, down, enter, escape, keys_for, left, right, rows_of, unwrapped, up,
 }
 import ./verdict

@@ -1,6 +1,6 @@
 // A slow, plain version of the puzzle, for tests to compare the screens with. It's written from
 // SPEC.md and NOTES.md, and calls none of the game's code, so that no slip can be in both.
-import ./rules { Rules }
+import ../rules { Rules }
 
 // Cells go by the names that the player sees, and a fault is the cells that it flips.
 pub type Fault = List<Text>

@@ -1,9 +1,9 @@
 // Plays the game on a Session, which runs the view with no terminal.
 import extra/term_ui as ui
 import extra/tui { Frame, Style }
-import ./app { App }
-import ./keyboard
-import ./view
+import ../app { App }
+import ../keyboard
+import ../view
 
 pub const enter = "\r"
 pub const escape = "\x1b"

@@ -1,9 +1,8 @@
 // These tests compare all that the wiring screen says about a design with the plain model.
 import ./missions { missions }
 import ./support/model { Advice, Model }
-import ./support/player {
-  Player, down, enter, escape, keys_for, left, right, rows_of, unwrapped, up,
-}
+import ./support/player { Player, down, enter, escape, left, right, rows_of, unwrapped, up }
+import ./support/tables { MissionNumber, keys_for, solution_of, winner }
 
 // The keys that the model knows. Those that toggle come most often.
 const keys = "12345678 12345678 jjjkhluuc"
@@ -155,10 +154,11 @@ fn expect_agreement(mission_number: Int, setup: Str, steps: [u8]) {
 
 test "the screen is true at each step from an empty table to the known solution" {
   number = each(1..=10)
-  expect_agreement(number, "", keys_for(missions[number - 1].solution_picture))
+
+  // The last two keys wrap around, upward and then downward.
+  expect_agreement(number, "", keys_for(solution_of(number)) + "kj")
 }
 
-type MissionNumber = Int where 1 <= it <= 10
 type Choices = List<u8> where it.size <= 40
 
 test "the screen is true after any keys" (
@@ -166,7 +166,7 @@ test "the screen is true after any keys" (
   starts_solved: Bool,
   choices: Choices,
 ) {
-  setup = if starts_solved { keys_for(missions[number - 1].solution_picture) } else { "" }
+  setup = if starts_solved { keys_for(solution_of(number)) } else { "" }
   expect_agreement(number, setup, choices.map(choice => keys[choice % keys.size]))
 }
 
@@ -179,7 +179,7 @@ test "the screen is true after any keys and nudges" (is_first: Bool, choices: Ch
 
 test "in every mission, the screen is true while nudges mend a spoiled solution" {
   number = each(1..=10)
-  expect_agreement(number, keys_for(missions[number - 1].solution_picture), "nn1j2nlnjn nn3n nn nn")
+  expect_agreement(number, keys_for(solution_of(number)), "nn1j2nlnjn nn3n nn nn")
 }
 
 test "a refusal is explained until the next key that does something" {
@@ -195,14 +195,15 @@ test "the arrows move as h, j, k and l do" {
 
 test "a check bit lights its own lamp, and a twin that's a double flip is named in full" {
   var player = Player.at(9)
-  screen = player.press("123j12j2")
+  screen = player.wire("AB, ABC, A")
   expect screen.contains("B   ·B··· ok") and screen.contains("5+A A···· = 3")
   expect screen.contains("C   ··C·· = 1+2") and screen.contains("1   AB··· = A+B")
 }
 
 test "a flaw that takes two rows leaves room for a refusal" {
   var player = Player.at(10)
-  screen = player.press("j12j12j13j13j125678")
+  _ = player.wire("ABCDE, ABC, DE")
+  screen = player.press("5678")
   expect unwrapped(rows_of(screen)[20..23])
     == "Alike: a flip of bit 1 and the double flip 2+3 both sound alarms A, B, C, D and E. "
       + "That check can't take another wire. Remove one from its row first."
@@ -210,7 +211,7 @@ test "a flaw that takes two rows leaves room for a refusal" {
 
 test "ok is green, missed is red, and the faults that the cursor's bit is in stand out" {
   var player = Player.at(6)
-  rows = rows_of(player.press("1j23"))
+  rows = rows_of(player.wire("A, B, B"))
   expect rows[12..15] == ["1 A··· ok 3+4 ·B·· = 2", "2 ·B·· = 3 4+5 ···· missed", "3 ·B·· = 2"]
   expect player.text_in(style => style.color == :green)[12..15] == ["ok", "", ""]
   expect player.text_in(style => style.color == :red)[12..15] == ["", "missed", ""]
@@ -291,7 +292,7 @@ test "a first nudge and the tip are free, and help after a win has no price" {
   expect player.press("3j3jnnt{escape}{enter}{enter}{escape}").contains("★ won")
   expect nudge_on(player.press("cn")) == "4 changes from a win. Look at bit 1."
 
-  again = player.press("nts{escape}13j23{enter}{enter}")
+  again = player.press("nts{escape}{winner}{enter}{enter}")
   expect again.contains("MISSION WON") and player.press(escape).contains("★ won")
 }
 
@@ -303,7 +304,7 @@ test "a first nudge drops its price once the solution has been shown" {
 test "n in the tip's box gives no nudge, and costs nothing" {
   var player = Player.at(1)
   expect nudge_on(player.press("tnn{escape}")) == ""
-  expect player.press("13j23{enter}{enter}{escape}").contains("★ won")
+  expect player.press("{winner}{enter}{enter}{escape}").contains("★ won")
 }
 
 test "a mission keeps its own nudge through moving, dialogs, a flight and the menu" {
@@ -338,7 +339,8 @@ test "a refusal takes the nudge's line only while it shows, and doesn't start th
 
 test "a flaw that takes two rows leaves room for a nudge" {
   var player = Player.at(10)
-  rows = rows_of(player.press("j12j12j13j13j12{each("n", "nn")}"))
+  _ = player.wire("ABCDE, ABC, DE")
+  rows = rows_of(player.press(each("n", "nn")))
   expect unwrapped(rows[20..22])
     == "Alike: a flip of bit 1 and the double flip 2+3 both sound alarms A, B, C, D and E."
   expect rows[22].contains("changes from a win.") and not rows[22].contains("…")

@@ -1,7 +1,7 @@
 import ./missions { Mission, missions }
-import ./support/model { Model }
 import ./rules { BitCount, Rules, Slot }
 import ./verdict
+import ./support/tables { model_of }
 
 test "a message is cut into words and joined again" (message: Text, bits: BitCount) {
   flight = Flight.new(Design.new(Rules { bits, checks: 1 }), message)
@@ -83,19 +83,14 @@ test "however short a message is, it survives exactly when the design wins" (
 ) {
   message = letters.map(letter => "{Char(32 + letter % 95)}").join("")
   for mission in missions {
-    var design = mission.solution(), model = Model { rules: mission.rules }
+    var design = mission.solution()
     for slot in slots {
       if mission.rules.has_slot(slot) {
         design.toggle(slot) catch _ {}
       }
     }
 
-    for check, check_name in model.checks() {
-      for bit, bit_name in model.bits() {
-        if design.has_wire(Slot { check, bit }) { model.toggle(check_name, bit_name) }
-      }
-    }
-
+    model = model_of(design)
     received = Flight.new(design, message).received()
     expect (received == message.bytes) == (model.complaint() is none)
     expect received == model.letters(model.send(message).map(trip => trip.repaired))

@@ -2,23 +2,22 @@
 import ./missions { missions }
 import ./support/model { Model, Trip, in_words }
 import ./support/player {
-  Player, backspace, enter, escape, greeting, keys_for, left, right, rows_of, unwrapped,
+  Player, backspace, enter, escape, greeting, left, right, rows_of, unwrapped,
 }
+import ./support/tables { MissionNumber, columns_where, solution_of }
 
 // A launch, in the game and in the model.
 type Launch { player: Player, model: Model, message: Text, trips: List<Trip> }
 
-// Toggles the cells that each picture marks, and launches the result.
-fn Launch.new(mission_number: Int, pictures: [Text], own_message: Str = "") -> Launch {
+// Toggles the wires of each table in turn, and launches the result.
+fn Launch.new(mission_number: Int, tables: [Text], own_message: Str = "") -> Launch {
   mission = missions[mission_number - 1]
   var player = Player.at(mission_number), model = Model { rules: mission.rules }
-  for picture in pictures {
-    _ = player.press(keys_for(picture))
-    for row, marks in picture.words().list() {
-      for column, mark in marks.bytes {
-        if mark == 'x' {
-          model.toggle("{model.checks()[row]}", "{model.bits()[column]}")
-        }
+  for columns in tables {
+    _ = player.wire(columns)
+    for check in model.checks() {
+      for bit, column in columns.split(',').list() {
+        if column.contains(check) { model.toggle(check, model.bits()[bit]) }
       }
     }
   }
@@ -146,8 +145,8 @@ fn Launch.expect_ending(edit self, screen: Str, mission_number: Int) {
   }
 }
 
-fn expect_true_ending(mission_number: Int, pictures: [Text], own_message: Str = "") {
-  var launch = Launch.new(mission_number, pictures, own_message)
+fn expect_true_ending(mission_number: Int, tables: [Text], own_message: Str = "") {
+  var launch = Launch.new(mission_number, tables, own_message)
   screen = launch.player.press(enter)
 
   // A flight of one word has ended by itself, so its verdict gets half a second.
@@ -155,50 +154,33 @@ fn expect_true_ending(mission_number: Int, pictures: [Text], own_message: Str = 
   launch.expect_ending(screen, mission_number)
 }
 
-// A picture of a mission's table, which marks the cells that `is_marked` chooses.
-fn picture_of(mission_number: Int, is_marked: fn(Int, Int) -> Bool) -> Text {
-  rules = missions[mission_number - 1].rules
-  var picture = ""
-  for row in 0..rules.checks {
-    for column in 0..rules.bits {
-      picture.add(if is_marked(row, column) { "x" } else { "." })
-    }
-
-    picture.add(" ")
-  }
-
-  picture
-}
-
 test "the ending is true for an empty table, a full one, the solution and a near miss" {
   number = each(1..=10)
-  solution = missions[number - 1].solution_picture
+  solution = solution_of(number)
   expect_true_ending(number, [])
-  expect_true_ending(number, [picture_of(number, (_, _) => true)])
+  expect_true_ending(number, [columns_where(number, (_, _) => true)])
   expect_true_ending(number, [solution])
-  expect_true_ending(number, [solution, picture_of(number, (row, column) => row + column == 0)])
+  expect_true_ending(number, [solution, columns_where(number, (row, column) => row + column == 0)])
 }
-
-type MissionNumber = Int where 1 <= it <= 10
 
 test "the ending is true for any design" (
   number: MissionNumber,
   starts_solved: Bool,
   toggled: [u8; 5],
 ) {
-  start = if starts_solved { missions[number - 1].solution_picture } else { "" }
-  changes = picture_of(number, (row, column) => (Int(toggled[row]) >> column) % 2 == 1)
+  start = if starts_solved { solution_of(number) } else { "" }
+  changes = columns_where(number, (row, column) => (Int(toggled[row]) >> column) % 2 == 1)
   expect_true_ending(number, [start, changes])
 }
 
 test "the ending is true for the shortest and the longest messages, with a slip in each column" {
   number = each(1..=10)
   rules = missions[number - 1].rules
-  solution = missions[number - 1].solution_picture
+  solution = solution_of(number)
   message = each("!", "Hi", "a  ~".repeat(15))
   expect_true_ending(number, [solution], message)
   for bit in 0..rules.bits {
-    slip = picture_of(number, (row, column) => (row, column) == (bit % rules.checks, bit))
+    slip = columns_where(number, (row, column) => (row, column) == (bit % rules.checks, bit))
     expect_true_ending(number, [solution, slip], message)
   }
 }
@@ -211,15 +193,15 @@ test "the ending is true for any message and any design" (
   toggled: [u8; 5],
   letters: Letters,
 ) {
-  start = if starts_solved { missions[number - 1].solution_picture } else { "" }
-  changes = picture_of(number, (row, column) => (Int(toggled[row]) >> column) % 2 == 1)
+  start = if starts_solved { solution_of(number) } else { "" }
+  changes = columns_where(number, (row, column) => (Int(toggled[row]) >> column) % 2 == 1)
   message = letters.map(letter => "{Char(32 + letter % 95)}").join("")
   expect_true_ending(number, [start, changes], message)
 }
 
 test "the screen is true as each word arrives, and the verdict waits for the last" {
-  (number, picture) = each((1, "x.x .x."), (9, "xxx.. xx... .x... ..... ....."))
-  var launch = Launch.new(number, [picture])
+  (number, columns) = each((1, "A, B, A"), (9, "AB, ABC, A"))
+  var launch = Launch.new(number, [columns])
   var screen = launch.player.press("")
   for arrived in 1..launch.trips.size {
     _ = launch.expect_message(screen, arrived)
@@ -247,7 +229,8 @@ test "each key steps through the words in its own direction, and wraps around" {
 
 test "a rejection counts the garbled letters" {
   var player = Player.at(1)
-  screen = player.press(keys_for("x.. .x.") + enter + enter)
+  _ = player.wire("A, B")
+  screen = player.press(enter + enter)
 
   // Words 3, 6, 9 and so on to 42 each end in a different letter.
   expect screen.contains("The message arrived with 14 letters garbled.")
@@ -255,7 +238,7 @@ test "a rejection counts the garbled letters" {
 
 test "the longest note on a word isn't cut off" {
   // In the widest table, the double flip 4+5 sounds all five alarms. It strikes word 17.
-  var launch = Launch.new(10, ["...x.... ...x.... ....x... ....x... ....x..."])
+  var launch = Launch.new(10, ["-, -, -, AB, CDE"])
   var screen = launch.player.press(enter)
   while launch.expect_word(screen) != 16 { screen = launch.player.press(right) }
   expect screen.contains("fault 4+5 sounds alarms A, B, C, D and E")
@@ -303,8 +286,9 @@ test "a blank message brings back the mission's own, and a draft that's dropped 
 }
 
 test "an Enter that was meant to skip a one-word flight leaves its verdict" {
-  var player = Player.at(each(4, 5, 10))
-  _ = player.press(keys_for(each("", player.app.mission().solution_picture)))
+  number = each(4, 5, 10)
+  var player = Player.at(number)
+  _ = player.wire(each("", solution_of(number)))
   ending = player.press_after(3s, "m!{enter}{enter}")
   expect ending.contains("Word 1 of 1") and player.watch_flight() == ending
   expect player.press(enter) == ending and player.press_after(500ms, enter) == ending

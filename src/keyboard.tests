@@ -4,8 +4,9 @@ import extra/tui
 import server/scenarios { HostProcess }
 import ./main
 import ./support/player {
-  Player, alt, backspace, ctrl_c, enter, escape, every_key_with_alt, the_start,
+  Player, alt, backspace, ctrl_c, enter, escape, every_key_with_alt, to_a_first_nudge,
 }
+import ./support/tables { winner }
 
 // The running program, and its terminal, which has shown this many bytes of its output.
 type Game { process: HostProcess, pane: tui.Pane = tui.Pane.new(80, 24, 0), shown_bytes: Size = 0 }
@@ -37,7 +38,7 @@ test "a key typed with Alt in the message box costs neither the draft, the table
     with scenarios {
   scenarios.run(main.main, autostart: false, () => {
     var game = Game.start()
-    bench = game.send(the_start)
+    bench = game.send(to_a_first_nudge)
     expect bench.contains("2 changes from a win. Look at bit 3. (n again: the wire, for a ☆)")
 
     box = game.send("mHi Dad")
@@ -46,7 +47,7 @@ test "a key typed with Alt in the message box costs neither the draft, the table
     expect game.send(" once").contains("11/60")
     expect game.send(enter) == bench
 
-    verdict = game.send("3k3{enter}{enter}")
+    verdict = game.send("3j3{enter}{enter}")
     expect verdict.contains("Received  Hi Dad once ") and verdict.contains("all 30 words")
     expect game.send(escape).contains("★ won")
   })
@@ -56,7 +57,7 @@ test "Esc closes the message box, and a key that comes a moment later is a key o
     with scenarios {
   scenarios.run(main.main, autostart: false, () => {
     var game = Game.start()
-    bench = game.send(the_start)
+    bench = game.send(to_a_first_nudge)
     _ = game.send("mHi Dad")
     expect game.send(escape) == bench
     expect game.send("c").contains("Wires: 0")
@@ -79,7 +80,7 @@ test "no key typed with Alt changes any screen or box, or ends the game" with sc
   (columns, rows) = each((80, 24), (40, 10))
   scenarios.run(main.main, autostart: false, () => {
     var game = Game.start()
-    _ = game.send(the_start)
+    _ = game.send(to_a_first_nudge)
     whole = game.send(keys)
     expect whole.contains(shown)
 
@@ -92,7 +93,9 @@ test "no key typed with Alt changes any screen or box, or ends the game" with sc
 
 test "no key typed with Alt changes what the screen doesn't show, or a flight that's under way" {
   var player = Player.new()
-  _ = player.press(the_start + each("", escape, enter, enter + enter, "?", "t", "q", "mHi Dad"))
+  _ = player.press(
+    to_a_first_nudge + each("", escape, enter, enter + enter, "?", "t", "q", "mHi Dad")
+  )
   for key in every_key_with_alt() {
     before = copy player.app
     _ = player.send(key)
@@ -103,7 +106,7 @@ test "no key typed with Alt changes what the screen doesn't show, or a flight th
 // Whether the message box is still open after an Esc, and then this key so much later.
 fn counts_as_alt(wait: Duration, key: Str) -> Bool {
   var game = Game.start()
-  _ = game.send(the_start + "m")
+  _ = game.send(to_a_first_nudge + "m")
   game.process.type_text(escape)
   _ = tasks.sleep(wait)
   game.send(key).contains("Your message")
@@ -119,7 +122,7 @@ test "an Esc counts as Alt for about 50 ms" with scenarios {
 test "Ctrl-C closes the message box, and costs no table, win or message" with scenarios {
   scenarios.run(main.main, autostart: false, () => {
     var game = Game.start()
-    _ = game.send("{enter}13j23{enter}{enter}")
+    _ = game.send("{enter}{winner}{enter}{enter}")
     _ = game.send(escape)
     bench = game.send("mHi{enter}")
     expect bench.contains("Wires: 4") and bench.contains("★ won")
@@ -139,7 +142,7 @@ test "Ctrl-C closes the message box in a terminal that's too small, but quits fr
     with scenarios {
   scenarios.run(main.main, autostart: false, () => {
     var game = Game.start()
-    bench = game.send(the_start)
+    bench = game.send(to_a_first_nudge)
     _ = game.send("mHi Dad")
     _ = game.resize(40, 10)
     _ = game.send(ctrl_c)

@@ -3,6 +3,7 @@ import sockets { FakeSignals }
 import system { FakeEnv, FakeLog, FakeStdin, FakeStdout }
 import unix { FakeTerminal }
 import extra/tui { Run, Style }
+import ./support/tables { keys_for, winner }
 
 with Env = FakeEnv.new(),
   Log = FakeLog.new(),
@@ -41,7 +42,7 @@ test "Ctrl-C doesn't ask, though there's work to lose" {
 // launch. Its flight ends by itself after 3.9 seconds.
 fn continues_after(wait: Duration) -> Bool {
   run_as_written()
-  Stdin.after(1s, "\r13j23\r")
+  Stdin.after(1s, "\r{winner}\r")
   Stdin.after(1s + wait, "\r")
   Stdin.after(10s, "\x03")
   expect main() == 130 and Stdout.out.contains("MISSION WON")
@@ -69,7 +70,7 @@ test "it says so if there's no terminal" {
 // What the program draws for a table that has faults of every mark.
 fn wiring_screen() -> List<Run> {
   Stdout.out.clear()
-  Stdin.after(1s, "jjjjj\r1j23")
+  Stdin.after(1s, "jjjjj\r" + keys_for("A, B, B"))
   Stdin.after(2s, "\x03")
   expect main() == 130
 

@@ -1,9 +1,11 @@
-import ./support/player { Player, enter, escape, keys_for, rows_of }
+import ./support/player { Player, enter, escape, rows_of }
+import ./support/tables { winner }
 
 test "the menu gives each mission's terms, and stars only those that were won" {
   // Mission 3 is won and then cleared, and mission 4 is rejected.
   var player = Player.at(3)
-  _ = player.press(keys_for("xx.x x.xx .xxx") + enter + enter + escape + "c" + escape)
+  _ = player.wire_solution()
+  _ = player.press(enter + enter + escape + "c" + escape)
   rows = rows_of(player.press("j{enter}1{enter}{enter}{escape}{escape}"))
   expect rows[7].contains("Missions: 1 of 10 won")
   expect rows[9..19] == [
@@ -36,15 +38,16 @@ test "both stars count as won, and the menu explains the hollow one" {
 
 test "the menu has no hollow star for help without a win, or help after one" {
   var player = Player.at(1)
-  menu = player.press("13j23{enter}{escape}ts{escape}{escape}j{enter}nn{escape}")
+  menu = player.press("{winner}{enter}{escape}ts{escape}{escape}j{enter}nn{escape}")
   expect menu.contains("1 of 10 won") and not menu.contains("☆")
 }
 
 test "a student who was helped in every mission graduates, and the menu still fits" {
   var player = Player.at(1)
   for _ in 0..10 {
-    solution = keys_for(player.app.mission().solution_picture)
-    _ = player.press("ts{escape}{solution}{enter}{enter}{enter}")
+    _ = player.press("ts{escape}")
+    _ = player.wire_solution()
+    _ = player.press(enter.repeat(3))
   }
 
   menu = player.press("")

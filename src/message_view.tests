@@ -1,6 +1,7 @@
 // These tests type in the message box, on a Session.
 import extra/tui
 import ./support/player { Player, backspace, ctrl_c, down, enter, escape, greeting, left, rows_of }
+import ./support/tables { winner }
 
 // The draft and its length, as the box shows them.
 fn box_on(screen: Str) -> (Text, Text) {
@@ -126,7 +127,7 @@ fn every_named_key() -> List<tui.Key> {
 test "no key in the box, with any modifiers, ends the game or changes anything behind the box" {
   mods = each(tui.Mods.all)
   var player = Player.at(1)
-  _ = player.press("13j23{enter}{escape}2nmHi Dad")
+  _ = player.press("{winner}{enter}{escape}2nmHi Dad")
   before = copy player.app
   player.session.resize(each((80, 24), (40, 10), (0, 0)))
   for key in every_named_key() {
@@ -146,7 +147,7 @@ test "after any keys, the box agrees with a plain model, and the game is as it w
   choices: Choices,
 ) {
   var player = Player.at(1), kept = "", draft = ""
-  bench = player.press("13j23{enter}{escape}2n")
+  bench = player.press("{winner}{enter}{escape}2n")
   before = copy player.app.benches
   _ = player.press("m")
   for choice in choices {

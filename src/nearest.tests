@@ -1,15 +1,9 @@
 import random
 import ./missions { missions }
-import ./support/model { Advice, Model }
+import ./support/model { Advice }
+import ./support/tables { model_of }
 
 fn expect_agreement(design: Design) {
-  var model = Model { rules: design.rules }
-  for check, check_name in model.checks() {
-    for bit, bit_name in model.bits() {
-      if design.has_wire(Slot { check, bit }) { _ = model.wires.add((check_name, bit_name)) }
-    }
-  }
-
   advice = best_route(design).map(route => Advice {
     count: route.changes,
     is_addition: route.is_addition,
@@ -17,7 +11,7 @@ fn expect_agreement(design: Design) {
     check: route.check,
   })
 
-  expect advice == model.advice()
+  expect advice == model_of(design).advice()
 }
 
 // Toggles this many wires at random, apart from those that are refused.

@@ -1,9 +1,8 @@
 // These tests play the game on a Session, which runs the view with no terminal.
 import ./missions { missions }
-import ./support/player {
-  Player, ctrl_c, down, enter, escape, keys_for, left, right, rows_of, unwrapped, up,
-}
+import ./support/player { Player, ctrl_c, down, enter, escape, left, right, rows_of, unwrapped, up }
 import ./verdict
+import ./support/tables { keys_for, loser, solution_of, winner }
 
 fn screen_after(keys: Str, mission: Int = 1) -> Text {
   var player = Player.at(mission)
@@ -109,7 +108,7 @@ test "every mission's screen shows all of its faults, with nothing cut off" {
 
 test "a flight plays by itself, and a winning design's message survives" {
   var player = Player.at(1)
-  start = player.press(keys_for("x.x .xx") + enter)
+  start = player.press(winner + enter)
   expect start.contains("Word 1 of 43") and not start.contains("WON")
 
   for _ in 0..50 {
@@ -124,7 +123,7 @@ test "a flight plays by itself, and a winning design's message survives" {
 
 test "a late skip leaves a win on the screen, and isn't kept or added to the wait" {
   var player = Player.at(1)
-  _ = player.press("13j23{enter}")
+  _ = player.press("{winner}{enter}")
   won = player.watch_flight()
   expect won.contains("MISSION WON")
   expect player.press_after(100ms, enter) == won
@@ -135,7 +134,7 @@ test "a late skip leaves a win on the screen, and isn't kept or added to the wai
 
 test "a late skip leaves a rejection on the screen, and each verdict has its own half second" {
   var player = Player.at(1)
-  _ = player.press("1j2{enter}")
+  _ = player.press("{loser}{enter}")
   rejected = player.watch_flight()
   expect rejected.contains("DESIGN REJECTED")
   expect rejected.contains("Missed: a flip of bit 3 sounds no alarm.")
@@ -149,8 +148,9 @@ test "a late skip leaves a rejection on the screen, and each verdict has its own
 }
 
 test "in every mission, win or lose, the verdict ignores Enter for just half a second" {
-  var player = Player.at(each(1..=10))
-  _ = player.press(keys_for(each("", player.app.mission().solution_picture)) + enter)
+  number = each(1..=10)
+  var player = Player.at(number)
+  _ = player.press(keys_for(each("", solution_of(number))) + enter)
   ending = player.watch_flight()
   expect player.press(enter) == ending
   expect player.press_after(500ms, enter) == ending
@@ -162,7 +162,7 @@ test "in every mission, win or lose, the verdict ignores Enter for just half a s
 // A player at the moment when a rejected flight has ended by itself, on word 3.
 fn at_a_fresh_verdict() -> Player {
   var player = Player.at(1)
-  _ = player.press("1j2{enter}")
+  _ = player.press("{loser}{enter}")
   _ = player.watch_flight()
   player
 }
@@ -202,13 +202,13 @@ test "a terminal that's too small for a moment doesn't shorten or lengthen the w
 
 test "a flight that's skipped has no wait" {
   var player = Player.at(1)
-  expect player.press("13j23{enter}{enter}{enter}").contains("Mission 2:")
+  expect player.press("{winner}{enter}{enter}{enter}").contains("Mission 2:")
   expect player.press(escape).contains("1 ★  First Light")
 }
 
 test "a skip just before the last word has no wait" {
   var player = Player.at(1)
-  var screen = player.press("13j23{enter}")
+  var screen = player.press("{winner}{enter}")
   while not screen.contains("Word 42 of 43") { screen = player.press_after(10ms, "") }
   expect player.press(enter).contains("MISSION WON")
   expect player.press(enter).contains("Mission 2:")
@@ -222,7 +222,7 @@ test "one verdict's wait doesn't carry over to the next flight" {
 
 test "a won mission stays won when a worse design is launched, which is still rejected" {
   var player = Player.at(1)
-  expect not player.press(keys_for("x.x .xx") + enter).contains("★")
+  expect not player.press(winner + enter).contains("★")
 
   rejected = player.press("{escape}3{enter}{enter}")
   expect rejected.contains("DESIGN REJECTED") and not rejected.contains("MISSION WON")
@@ -233,7 +233,7 @@ test "a won mission stays won when a worse design is launched, which is still re
 
 test "a rejection shows the garbled message, the flaw, and a word that it ruined" {
   var player = Player.at(1)
-  alike = player.press(keys_for("x.x .x.") + enter + enter)
+  alike = player.press(keys_for("A, B, A") + enter + enter)
   expect alike.contains("DESIGN REJECTED") and not alike.contains("Received  HELLO FROM ORBIT")
   expect alike.contains("Alike: a flip of bit 1 and a flip of bit 3 both sound alarm A.")
   expect alike.contains("fault 3 sounds alarm A") and alike.contains("fault 1 is blamed by mistake")
@@ -249,7 +249,8 @@ test "the whole game can be won from the keyboard" {
   var player = Player.at(1)
   for _ in 0..10 {
     mission = copy player.app.mission()
-    screen = player.press(keys_for(mission.solution_picture) + enter + enter)
+    _ = player.wire_solution()
+    screen = player.press(enter + enter)
     expect screen.contains("Received  {mission.message}") and screen.contains("MISSION WON")
     expect not screen.contains("…")
     _ = player.press(enter)
@@ -369,11 +370,8 @@ fn tables_that_follow_the_tip() -> List<List<Text>> {
 
 // The screen that ends this table's flight in mission 9.
 fn ending_for(columns: [Text]) -> Text {
-  rows = "ABCDE".bytes.map(
-    check => columns.map(pair => if pair.has(check) { "x" } else { "." }).join("")
-  )
   var player = Player.at(9)
-  expect player.press(keys_for(rows.join(" "))).contains("Wires: 10/12")
+  expect player.wire(columns.join(", ")).contains("Wires: 10/12")
   unwrapped(rows_of(player.press(enter + enter)))
 }
 
@@ -383,9 +381,9 @@ test "six of the seven tables that follow mission 9's tip win" {
   expect tables.size == 7 and winners.size == 6
   expect winners.has(["AC", "BD", "CE", "AD", "BE"])
 
-  loser: List<Text> = ["AE", "BD", "CE", "AD", "BE"]
-  expect tables.has(loser) and ending_for(loser).contains("DESIGN REJECTED")
-  expect ending_for(loser)
+  seventh: List<Text> = ["AE", "BD", "CE", "AD", "BE"]
+  expect tables.has(seventh) and ending_for(seventh).contains("DESIGN REJECTED")
+  expect ending_for(seventh)
     .contains("Alike: the double flip 1+2 and the double flip 4+5 both sound alarms A, B, D and E.")
 }
 
@@ -408,22 +406,22 @@ fn quits_after(keys: Str) -> Bool {
 }
 
 test quits_after {
-  "q"                => true
-  "?q"               => true
-  "1q"               => false
-  "1qq"              => false
-  "1qy"              => true
-  "1q\x1by"          => false
-  "13j23\r\x1bcq"    => false
-  "1\x1bjq"          => false
-  "1uq"              => true
-  "cq"               => true
-  "nnq"              => true
-  "1cq"              => false
-  "1c?q"             => false
-  "1cqy"             => true
-  "1cuuq"            => true
-  "13j23\r\x1buuuuq" => false
+  "q"                   => true
+  "?q"                  => true
+  "1q"                  => false
+  "1qq"                 => false
+  "1qy"                 => true
+  "1q\x1by"             => false
+  "{winner}\r\x1bcq"    => false
+  "1\x1bjq"             => false
+  "1uq"                 => true
+  "cq"                  => true
+  "nnq"                 => true
+  "1cq"                 => false
+  "1c?q"                => false
+  "1cqy"                => true
+  "1cuuq"               => true
+  "{winner}\r\x1buuuuq" => false
 }
 
 test "outside the message box, Ctrl-C quits at once" {
@@ -436,7 +434,7 @@ test "outside the message box, Ctrl-C quits at once" {
 
 test "q asks about a table that was cleared, and undo then brings it back" {
   var player = Player.at(1)
-  expect player.press("13j23cq").contains("Leave the summer school?")
+  expect player.press("{winner}cq").contains("Leave the summer school?")
 
   restored = player.press("{escape}u")
   expect restored.contains("Wires: 4") and restored.contains("Every fault has its own alarms.")
@@ -469,9 +467,7 @@ test "no keys win a mission without a winning design, or pass a wiring limit" (
   var player = Player.at(1 + first % 10)
 
   // Random keys would hardly ever reach a winning design by themselves.
-  if starts_solved {
-    _ = player.press(keys_for(player.app.mission().solution_picture))
-  }
+  if starts_solved { _ = player.wire_solution() }
 
   for choice in choices {
     // Esc is intercepted, so it isn't listed.
@@ -484,14 +480,14 @@ test "no keys win a mission without a winning design, or pass a wiring limit" (
     bench = player.app.bench()
     expect bench.design.rules == player.app.mission().rules
     if bench.design.rules.max_wires is some(limit) { expect bench.design.wire_count() <= limit }
-    if bench.winner is some(winner) { expect verdict.first_flaw(winner) is none }
+    if bench.winner is some(design) { expect verdict.first_flaw(design) is none }
   }
 }
 
 // What mission 1's title bar says after these keys, in which W wires a winner from the top row
 // and L launches and comes back.
 fn title_after(keys: Str) -> Text {
-  screen = screen_after(keys.replace("W", "13j23j").replace("L", enter + enter + escape))
+  screen = screen_after(keys.replace("W", winner).replace("L", enter + enter + escape))
   rows_of(screen)[0].trim_prefix("Mission 1: First Light").trim()
 }
 
@@ -515,6 +511,6 @@ test title_after {
 }
 
 test "a flight shows neither star" {
-  flight = screen_after("nn13j23{enter}")
+  flight = screen_after("nn{winner}{enter}")
   expect not flight.contains("☆") and not flight.contains("★")
 }

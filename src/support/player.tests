@@ -4,6 +4,7 @@ import extra/tui { Frame, Style }
 import ../app { App }
 import ../keyboard
 import ../view
+import ./tables { keys_for, loser, solution_of }
 
 pub const enter = "\r"
 pub const escape = "\x1b"
@@ -31,7 +32,7 @@ pub fn every_key_with_alt() -> List<Text> {
 }
 
 // These keys lead from a fresh game to mission 1 with A, B and a free first nudge.
-pub const the_start = "\r1j2n"
+pub const to_a_first_nudge = enter + loser + "n"
 
 pub const greeting = "Hello, Mom! I'm in orbit now."
 
@@ -95,33 +96,9 @@ pub fn Player.at(mission: Int) -> Player {
   player
 }
 
-// The keys that wire a picture such as "x.x .xx", starting from the top row.
-pub fn keys_for(picture: Str) -> Text {
-  var keys = ""
-  for row in picture.words() {
-    for bit, mark in row.bytes {
-      if mark == 'x' { keys.add("{bit + 1}") }
-    }
+pub fn Player.wire(edit self, columns: Str) -> Text { @press(keys_for(columns)) }
 
-    keys.add("j")
-  }
-
-  keys
-}
-
-// The keys that wire columns such as "A, BC", from bit 1 on, and come back to the top row.
-pub fn Player.wire(edit self, columns: Str) -> Text {
-  var keys = ""
-  for check in "ABCDE".bytes[..@app.mission().rules.checks] {
-    for bit, column in columns.split(',').list() {
-      if column.has(check) { keys.add("{bit + 1}") }
-    }
-
-    keys.add("j")
-  }
-
-  @press(keys)
-}
+pub fn Player.wire_solution(edit self) -> Text { @wire(solution_of(@app.current + 1)) }
 
 // A screen's rows, without their borders or padding.
 pub fn rows_of(screen: Str) -> List<Text> {

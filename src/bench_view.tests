@@ -1,8 +1,9 @@
 // These tests compare all that the wiring screen says about a design with the plain model.
 import ./missions { missions }
 import ./support/model { Advice, Model }
-import ./support/player { Player, down, enter, escape, left, right, rows_of, unwrapped, up }
+import ./support/player { Player, down, enter, escape, left, right, up }
 import ./support/tables { MissionNumber, keys_for, solution_of, winner }
+import ./support/layout { Part, unwrapped }
 
 // The keys that the model knows. Those that toggle come most often.
 const keys = "12345678 12345678 jjjkhluuc"
@@ -126,18 +127,15 @@ fn fault_rows(model: Model) -> List<Text> {
 }
 
 fn expect_screen(screen: Str, desk: Desk) {
-  // The briefing is to the right of the table.
-  table_panel = screen.lines()[2..10].map(row => row.cut_text("││").0).join("\n")
-  expect rows_of(table_panel) == desk.table_rows()
+  expect Part.wiring_panel.rows(screen) == desk.table_rows()
 
-  rows = rows_of(screen)
   faults = desk.model.faults()
   identified = faults.count(fault => desk.model.is_identified(fault))
-  expect rows[11].contains(": {identified} of {faults.size} identified")
-  expect rows[12..19] == fault_rows(desk.model)
+  expect Part.fault_title.text(screen).contains(": {identified} of {faults.size} identified")
+  expect Part.fault_list.rows(screen) == fault_rows(desk.model)
 
   status = desk.model.complaint() else "Every fault has its own alarms. Press Enter to launch."
-  expect unwrapped(rows[20..23]) == unwrapped([status, desk.last_line()])
+  expect Part.status.text(screen) == unwrapped([status, desk.last_line()])
 }
 
 // Presses `setup` all at once, and then compares the screen after each of `steps`.
@@ -204,30 +202,33 @@ test "a flaw that takes two rows leaves room for a refusal" {
   var player = Player.at(10)
   _ = player.wire("ABCDE, ABC, DE")
   screen = player.press("5678")
-  expect unwrapped(rows_of(screen)[20..23])
+  expect Part.status.text(screen)
     == "Alike: a flip of bit 1 and the double flip 2+3 both sound alarms A, B, C, D and E. "
       + "That check can't take another wire. Remove one from its row first."
 }
 
 test "ok is green, missed is red, and the faults that the cursor's bit is in stand out" {
   var player = Player.at(6)
-  rows = rows_of(player.wire("A, B, B"))
-  expect rows[12..15] == ["1 A··· ok 3+4 ·B·· = 2", "2 ·B·· = 3 4+5 ···· missed", "3 ·B·· = 2"]
-  expect player.text_in(style => style.color == :green)[12..15] == ["ok", "", ""]
-  expect player.text_in(style => style.color == :red)[12..15] == ["", "missed", ""]
-  expect player.text_in(style => style.reverse)[12..19] == ["3+4", "", "3", "", "", "", "2+3"]
+  rows = Part.fault_list.rows(player.wire("A, B, B"))
+  expect rows[..3] == ["1 A··· ok 3+4 ·B·· = 2", "2 ·B·· = 3 4+5 ···· missed", "3 ·B·· = 2"]
+
+  frame = player.frame()
+  expect Part.fault_list.styled(frame, style => style.color == :green)[..3] == ["ok", "", ""]
+  expect Part.fault_list.styled(frame, style => style.color == :red)[..3] == ["", "missed", ""]
+  expect Part.fault_list.styled(frame, style => style.reverse)
+    == ["3+4", "", "3", "", "", "", "2+3"]
 }
 
 test "the key bar has every key" {
   var player = Player.at(1)
-  expect rows_of(player.press(""))[23]
+  expect Part.key_bar.text(player.press(""))
     == "←↑↓→ move Space wire Enter launch u undo c clear n nudge t tip ? help Esc menu"
 }
 
 // The line below the sentence on the table's flaw, or "" if that has no nudge.
 fn nudge_on(screen: Str) -> Text {
-  rows_of(screen).first_where(row => row.contains("from a win") or row.contains("already wins"))
-    else ""
+  rows = Part.status.rows(screen)
+  rows.first_where(row => row.contains("from a win") or row.contains("already wins")) else ""
 }
 
 // Presses n, n and Space until the table wins, and lists the changes, as in "-A5 +C1".
@@ -340,10 +341,11 @@ test "a refusal takes the nudge's line only while it shows, and doesn't start th
 test "a flaw that takes two rows leaves room for a nudge" {
   var player = Player.at(10)
   _ = player.wire("ABCDE, ABC, DE")
-  rows = rows_of(player.press(each("n", "nn")))
-  expect unwrapped(rows[20..22])
+  [flaw_start, flaw_end, nudge] =
+    Part.status.rows(player.press(each("n", "nn"))) else panic("the status has three rows")
+  expect "{flaw_start} {flaw_end}"
     == "Alike: a flip of bit 1 and the double flip 2+3 both sound alarms A, B, C, D and E."
-  expect rows[22].contains("changes from a win.") and not rows[22].contains("…")
+  expect nudge.contains("changes from a win.") and not nudge.contains("…")
 }
 
 test "a nudge isn't a step to undo, and a key that leaves the table alone leaves the nudge" {

@@ -1,10 +1,9 @@
 // These tests compare all that the flight's screen says with the plain model.
 import ./missions { missions }
 import ./support/model { Model, Trip, in_words }
-import ./support/player {
-  Player, backspace, enter, escape, greeting, left, right, rows_of, unwrapped,
-}
+import ./support/player { Player, backspace, enter, escape, greeting, left, right }
 import ./support/tables { MissionNumber, columns_where, solution_of }
+import ./support/layout { Part }
 
 // A launch, in the game and in the model.
 type Launch { player: Player, model: Model, message: Text, trips: List<Trip> }
@@ -29,7 +28,8 @@ fn Launch.new(mission_number: Int, tables: [Text], own_message: Str = "") -> Lau
 }
 
 // A row of the message's panel, in which the position of each letter matters.
-fn expect_letters(row: Str, title: Str, letters: Str) {
+fn expect_letters(screen: Str, part: Part, title: Str, letters: Str) {
+  row = part.lines(screen)[0]
   expect row.trim_suffix("│").trim_end() == "│ {title.pad_end(10)}{letters}".trim_end()
 }
 
@@ -42,11 +42,15 @@ fn Launch.expect_message(self, screen: Str, arrived: Int) -> Int {
   trips = @trips[..arrived]
   received = @model.letters(trips.map(trip => trip.repaired))
   marks = List.filled_by(received.size, at => if received[at] == @message[at] { " " } else { "^" })
-  rows = screen.lines()
-  expect_letters(rows[7], "Stored", @message)
-  expect_letters(rows[8], "Struck", as_shown(@model.letters(trips.map(trip => trip.struck))))
-  expect_letters(rows[9], "Received", as_shown(received))
-  expect_letters(rows[10], "", marks.join(""))
+  expect_letters(screen, :stored_message, "Stored", @message)
+  expect_letters(
+    screen,
+    :struck_message,
+    "Struck",
+    as_shown(@model.letters(trips.map(trip => trip.struck))),
+  )
+  expect_letters(screen, :received_message, "Received", as_shown(received))
+  expect_letters(screen, :garble_marks, "", marks.join(""))
 
   var beam = List<Text>()
   for trip in trips {
@@ -56,7 +60,7 @@ fn Launch.expect_message(self, screen: Str, arrived: Int) -> Int {
     }
   }
 
-  expect rows[3].contains(" {beam.reversed().first_items(52).join("")} ")
+  expect Part.beam.text(screen).contains(" {beam.reversed().first_items(52).join("")} ")
   marks.count(mark => mark == "^")
 }
 
@@ -66,8 +70,7 @@ fn digits_of(word: [Text], cells: [Text]) -> Text {
 
 // Checks the word that's on view, and returns its position.
 fn Launch.expect_word(self, screen: Str) -> Int {
-  rows = rows_of(screen)
-  title = rows[12].words().list()
+  title = Part.word_title.text(screen).words().list()
   number = title[2].to_int() else panic("the word's panel has no number")
   expect title[4] == "{@trips.size}"
 
@@ -80,10 +83,13 @@ fn Launch.expect_word(self, screen: Str) -> Int {
     some(blamed) => "fault {blamed.join("+")} is blamed by mistake"
   }
 
-  expect rows[13] == cells.join(" ")
-  expect rows[14] == "Stored {digits_of(trip.stored, cells)}"
-  expect rows[15] == "Struck {digits_of(trip.struck, cells)} {strike}"
-  expect rows[16] == "Repaired {digits_of(trip.repaired, cells)} {repair}"
+  expect Part.word_cells.text(screen) == cells.join(" ")
+  expect Part.word_stages.rows(screen) == [
+    "Stored {digits_of(trip.stored, cells)}",
+    "Struck {digits_of(trip.struck, cells)} {strike}",
+    "Repaired {digits_of(trip.repaired, cells)} {repair}",
+  ]
+
   number - 1
 }
 
@@ -94,19 +100,23 @@ fn Launch.expect_styles(edit self, on_view: Int) {
     if letter == @message[at] { right_letters.push(letter) } else { wrong_letters.push(letter) }
   }
 
-  red = @player.text_in(style => style.color == :red)
-  green = @player.text_in(style => style.color == :green)
-  expect red[9] == as_shown(wrong_letters).replace(" ", "")
-  expect green[9] == as_shown(right_letters).replace(" ", "")
-  expect red[18].is_empty() == wrong_letters.is_empty()
-  expect green[18].is_empty() != wrong_letters.is_empty()
+  frame = @player.frame()
+  red_letters = Part.received_message.styled(frame, style => style.color == :red)[0]
+  green_letters = Part.received_message.styled(frame, style => style.color == :green)[0]
+  expect red_letters == as_shown(wrong_letters).replace(" ", "")
+  expect green_letters == as_shown(right_letters).replace(" ", "")
+
+  red_verdict = Part.outcome.styled(frame, style => style.color == :red)[0]
+  green_verdict = Part.outcome.styled(frame, style => style.color == :green)[0]
+  expect red_verdict.is_empty() == wrong_letters.is_empty()
+  expect green_verdict.is_empty() != wrong_letters.is_empty()
 
   trip = @trips[on_view]
-  standing_out = @player.text_in(style => style.reverse)
+  standing_out = Part.word_stages.styled(frame, style => style.reverse)
   for row, word in [trip.stored, trip.struck, trip.repaired] {
     cells =
       (@model.bits() + @model.checks()).filter(cell => word.has(cell) != trip.stored.has(cell))
-    expect standing_out[14 + row] == digits_of(word, cells).replace(" ", "")
+    expect standing_out[row] == digits_of(word, cells).replace(" ", "")
   }
 }
 
@@ -115,7 +125,7 @@ fn Launch.expect_ending(edit self, screen: Str, mission_number: Int) {
   garbled = @expect_message(screen, @trips.size)
   on_view = @expect_word(screen)
   @expect_styles(on_view)
-  said = unwrapped(rows_of(screen)[18..23])
+  said = Part.outcome.text(screen)
   next_word = @player.press(right)
   expect @expect_word(next_word) == (on_view + 1) % @trips.size
 
@@ -206,7 +216,7 @@ test "the screen is true as each word arrives, and the verdict waits for the las
   for arrived in 1..launch.trips.size {
     _ = launch.expect_message(screen, arrived)
     expect launch.expect_word(screen) == arrived - 1
-    expect unwrapped(rows_of(screen)[18..23]) == ""
+    expect Part.outcome.text(screen) == ""
 
     wait = launch.player.session.next_timeout() else panic("the flight has stopped")
     launch.player.session.advance(wait)
@@ -245,8 +255,8 @@ test "the longest note on a word isn't cut off" {
 }
 
 fn expect_arrival(screen: Str, message: Str, word_count: Int) {
-  expect_letters(screen.lines()[7], "Stored", message)
-  expect_letters(screen.lines()[9], "Received", message)
+  expect_letters(screen, :stored_message, "Stored", message)
+  expect_letters(screen, :received_message, "Received", message)
   expect screen.contains("MISSION WON") and screen.contains("struck all {word_count} words")
   expect not screen.contains("…")
 }
@@ -266,7 +276,7 @@ test "the message goes on to other missions, where a rejected design garbles it"
   _ = player.wire("A, B, AB, C, AC, BC, BC")
   rejected = player.press(enter + enter)
   expect rejected.contains("DESIGN REJECTED. The message arrived with 5 letters garbled.")
-  expect_letters(rejected.lines()[9], "Received", "Hello-▒Mom! ▒'m in@orbit▒now.")
+  expect_letters(rejected, :received_message, "Received", "Hello-▒Mom! ▒'m in@orbit▒now.")
   expect_arrival(player.press("{enter}7{enter}{enter}"), greeting, 34)
 }
 

@@ -2,8 +2,9 @@
 import sockets { FakeSignals }
 import system { FakeEnv, FakeLog, FakeStdin, FakeStdout }
 import unix { FakeTerminal }
-import extra/tui { Run, Style }
+import extra/tui { Frame, Style }
 import ./support/tables { keys_for, winner }
+import ./support/layout { text_in }
 
 with Env = FakeEnv.new(),
   Log = FakeLog.new(),
@@ -68,7 +69,7 @@ test "it says so if there's no terminal" {
 }
 
 // What the program draws for a table that has faults of every mark.
-fn wiring_screen() -> List<Run> {
+fn wiring_screen() -> Frame {
   Stdout.out.clear()
   Stdin.after(1s, "jjjjj\r" + keys_for("A, B, B"))
   Stdin.after(2s, "\x03")
@@ -77,11 +78,7 @@ fn wiring_screen() -> List<Run> {
   // The terminal's own screen comes back at the end, so stop before that.
   var pane = tui.Pane.new(80, 24, 0)
   _ = pane.push(Stdout.out.cut_bytes("\x1b[?1049l").0)
-  pane.frame(0).runs().flat_map(row => row)
-}
-
-fn text_in(runs: [Run], is_wanted: fn(Style) -> Bool) -> Text {
-  runs.filter(run => is_wanted(run.style)).map(run => run.text).join("")
+  pane.frame(0)
 }
 
 test "NO_COLOR turns the colors off, and leaves the text and the highlights" {
@@ -91,8 +88,8 @@ test "NO_COLOR turns the colors off, and leaves the text and the highlights" {
   Env.vars["NO_COLOR"] = "1"
   plain = wiring_screen()
 
-  expect text_in(colored, style => style.color != Style {}.color).contains("missed")
-  expect text_in(plain, style => style.color != Style {}.color) == ""
+  expect text_in(colored, style => style.color != Style {}.color).join("").contains("missed")
+  expect text_in(plain, style => style.color != Style {}.color).join("") == ""
   expect text_in(plain, _ => true) == text_in(colored, _ => true)
   expect text_in(plain, style => style.reverse) == text_in(colored, style => style.reverse)
 }

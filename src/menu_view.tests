@@ -1,14 +1,15 @@
-import ./support/player { Player, enter, escape, rows_of }
+import ./support/player { Player, enter, escape }
 import ./support/tables { winner }
+import ./support/layout { Part }
 
 test "the menu gives each mission's terms, and stars only those that were won" {
   // Mission 3 is won and then cleared, and mission 4 is rejected.
   var player = Player.at(3)
   _ = player.wire_solution()
   _ = player.press(enter + enter + escape + "c" + escape)
-  rows = rows_of(player.press("j{enter}1{enter}{enter}{escape}{escape}"))
-  expect rows[7].contains("Missions: 1 of 10 won")
-  expect rows[9..19] == [
+  menu = player.press("j{enter}1{enter}{enter}{escape}{escape}")
+  expect Part.menu_title.text(menu).contains("Missions: 1 of 10 won")
+  expect Part.mission_list.rows(menu) == [
     "1 First Light 3 2",
     "2 Seven Sisters 7 3",
     "3 ★ Who Checks the Checks? 4 3 check flips",
@@ -21,7 +22,7 @@ test "the menu gives each mission's terms, and stars only those that were won" {
     "10 Graduation Flight 8 5 check flips, doubles, few wires",
   ]
 
-  expect not rows.any(row => row.contains("graduated"))
+  expect not menu.contains("graduated")
 }
 
 test "both stars count as won, and the menu explains the hollow one" {
@@ -30,10 +31,11 @@ test "both stars count as won, and the menu explains the hollow one" {
   _ = player.wire("A, B, AB")
   _ = player.press("cu{enter}{enter}{enter}")
   _ = player.wire("A, B, AB, C, AC, BC, ABC")
-  rows = rows_of(player.press("{enter}{enter}{escape}{escape}"))
-  expect rows[7].contains("Missions: 2 of 10 won")
-  expect rows[9..11] == ["1 ☆ First Light 3 2", "> 2 ★ Seven Sisters 7 3"]
-  expect rows[20] == "☆ won with help: a nudge named a wire, or the solution was shown"
+  menu = player.press("{enter}{enter}{escape}{escape}")
+  expect Part.menu_title.text(menu).contains("Missions: 2 of 10 won")
+  expect Part.mission_list.rows(menu)[..2] == ["1 ☆ First Light 3 2", "> 2 ★ Seven Sisters 7 3"]
+  expect Part.star_legend.text(menu)
+    == "☆ won with help: a nudge named a wire, or the solution was shown"
 }
 
 test "the menu has no hollow star for help without a win, or help after one" {
@@ -52,6 +54,7 @@ test "a student who was helped in every mission graduates, and the menu still fi
 
   menu = player.press("")
   expect menu.contains("10 of 10 won") and menu.contains("You've graduated!")
-  expect rows_of(menu)[9..19].all(row => row.contains("☆")) and menu.contains("☆ won with help")
+  expect Part.mission_list.rows(menu).all(row => row.contains("☆"))
+    and menu.contains("☆ won with help")
   expect menu.contains("q quit") and not menu.contains("…")
 }

@@ -1,15 +1,14 @@
 // These tests type in the message box, on a Session.
 import extra/tui
-import ./support/player { Player, backspace, ctrl_c, down, enter, escape, greeting, left, rows_of }
+import ./support/player { Player, backspace, ctrl_c, down, enter, escape, greeting, left }
 import ./support/tables { winner }
+import ./support/layout { Part }
 
 // The draft and its length, as the box shows them.
 fn box_on(screen: Str) -> (Text, Text) {
-  rows = screen.lines()
-  top = rows.find_where(row => row.contains(" Your message ")) else panic("the box isn't open")
-  inside = rows[top + 4].char_list()[9..70].map(character => "{character}").join("")
-  length = rows[top + 6].words().first_where(word => word.contains("/60")) else "none"
-  (inside.trim_end(), length)
+  expect Part.message_title.text(screen).contains(" Your message ")
+  length = Part.message_keys.text(screen).trim_prefix("Enter keep Esc cancel ")
+  (Part.draft.lines(screen)[0].trim_end(), length)
 }
 
 // What the box shows after these keys, in mission 1.

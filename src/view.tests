@@ -1,8 +1,9 @@
 // These tests play the game on a Session, which runs the view with no terminal.
 import ./missions { missions }
-import ./support/player { Player, ctrl_c, down, enter, escape, left, right, rows_of, unwrapped, up }
+import ./support/player { Player, ctrl_c, down, enter, escape, left, right, up }
 import ./verdict
 import ./support/tables { keys_for, loser, solution_of, winner }
+import ./support/layout { Part }
 
 fn screen_after(keys: Str, mission: Int = 1) -> Text {
   var player = Player.at(mission)
@@ -80,7 +81,9 @@ fn wires_in_a_full_table(mission: Int) -> List<Int> {
   var player = Player.at(mission)
   checks = player.app.mission().rules.checks
   screen = player.press("12345678j".repeat(checks))
-  screen.lines()[3..3 + checks].map(row => row.count("●"))
+
+  // The panel's first row has the bits' numbers.
+  Part.wiring_panel.rows(screen)[1..1 + checks].map(row => row.count("●"))
 }
 
 test wires_in_a_full_table {
@@ -269,24 +272,17 @@ test "help fits on the screen, and takes the keys until it's closed" {
   expect closed.contains("Wires: 0") and not closed.contains("How to play")
 }
 
-// The text that's wrapped between two columns of the screen.
-fn text_between(screen: Str, first: Int, end: Int) -> Text {
-  rows =
-    screen.lines().map(row => row.pad_end(end).char_list()[first..end].map(c => "{c}").join(""))
-  unwrapped(rows_of(rows.join("\n")))
-}
-
 test "each mission shows its own briefing and its own tip, in full" {
   position = each(0..missions.size)
   var player = Player.at(position + 1)
-  expect text_between(player.press(""), 38, 80).contains(missions[position].briefing)
-  expect text_between(player.press("t"), 12, 68).contains(missions[position].tip)
+  expect Part.briefing.text(player.press("")).contains(missions[position].briefing)
+  expect Part.tip_box.text(player.press("t")).contains(missions[position].tip)
 }
 
 test "the help and every tip's box say what costs the star, and fit on the screen" {
-  (key, first, end) = each(("?", 4, 76), ("t", 12, 68))
+  (key, box) = each(("?", Part.help_box), ("t", Part.tip_box))
   screen = screen_after(key, mission: each(1..=10))
-  expect text_between(screen, first, end).contains(
+  expect box.text(screen).contains(
     "The tip and a first n are free. Before you've won, a second n or the solution costs the "
       + "mission's ★, and a win then earns a ☆."
   )
@@ -296,18 +292,16 @@ test "the help and every tip's box say what costs the star, and fit on the scree
 
 test "every wiring screen and the help mention m, with nothing cut off" {
   var player = Player.at(each(1..=10))
-  expect rows_of(player.press(""))[9].ends_with("m send a message of your own")
+  expect Part.message_hint.text(player.press("")) == "m send a message of your own"
 
   help = player.press("?")
-  expect text_between(help, 4, 76).contains("m lets you type your own message")
-  expect help.lines()[0].contains("How to play") and help.lines()[22].contains("Esc close")
+  expect Part.help_box.text(help).contains("m lets you type your own message")
+
+  rows = Part.help_box.rows(help)
+  expect rows[0].contains("How to play") and rows.last() == "Esc close"
 }
 
-fn briefing_shown(mission: Int) -> Text {
-  // The panel's last row is about the key m.
-  panel = screen_after("", mission).lines()[2..9].join("\n")
-  text_between(panel, 38, 80)
-}
+fn briefing_shown(mission: Int) -> Text { Part.briefing.text(screen_after("", mission)) }
 
 test "mission 6 is the one that says that the order of the columns matters" {
   expect briefing_shown(6).ends_with("and stays quiet. The order of the columns matters now.")
@@ -316,7 +310,7 @@ test "mission 6 is the one that says that the order of the columns matters" {
 
 test "mission 8's tip says how to avoid the dead end, and following it earns a star" {
   var player = Player.at(8)
-  box = text_between(player.press("t"), 12, 68)
+  box = Part.tip_box.text(player.press("t"))
   expect box.contains(
     "If every column is as cheap as it can be, nothing fits bit 7. So give bit 1 one wire and bit 2 "
       + "all four. Then work from left to right, taking a cheapest column that doesn't clash. Each "
@@ -335,7 +329,7 @@ test "mission 8's solution follows its tip, and the former one still wins" {
   var player = Player.at(8)
 
   // Read downward, it's A, ABCD, B, C, D, AB, AD.
-  expect text_between(player.press("ts"), 19, 61)
+  expect Part.solution_box.text(player.press("ts"))
     .contains("A ● ● · · · ● ● B · ● ● · · ● · C · ● · ● · · · D · ● · · ● · ●")
 
   _ = player.press(escape)
@@ -345,7 +339,7 @@ test "mission 8's solution follows its tip, and the former one still wins" {
 }
 
 test "mission 9's tip says how to order the columns" {
-  expect text_between(screen_after("t", mission: 9), 12, 68).contains(
+  expect Part.tip_box.text(screen_after("t", mission: 9)).contains(
     "The check bits already use A, B, A+B, B+C and so on. Give each data bit its own two checks "
       + "that aren't next to each other. Order matters: let no two neighbors share a check, not even "
       + "bit 5 and check bit A."
@@ -372,7 +366,7 @@ fn tables_that_follow_the_tip() -> List<List<Text>> {
 fn ending_for(columns: [Text]) -> Text {
   var player = Player.at(9)
   expect player.wire(columns.join(", ")).contains("Wires: 10/12")
-  unwrapped(rows_of(player.press(enter + enter)))
+  Part.outcome.text(player.press(enter + enter))
 }
 
 test "six of the seven tables that follow mission 9's tip win" {
@@ -488,7 +482,7 @@ test "no keys win a mission without a winning design, or pass a wiring limit" (
 // and L launches and comes back.
 fn title_after(keys: Str) -> Text {
   screen = screen_after(keys.replace("W", winner).replace("L", enter + enter + escape))
-  rows_of(screen)[0].trim_prefix("Mission 1: First Light").trim()
+  Part.title_bar.text(screen).trim_prefix("Mission 1: First Light").trim()
 }
 
 test title_after {

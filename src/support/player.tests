@@ -1,6 +1,6 @@
 // Plays the game on a Session, which runs the view with no terminal.
 import extra/term_ui as ui
-import extra/tui { Frame, Style }
+import extra/tui { Frame }
 import ../app { App }
 import ../keyboard
 import ../view
@@ -42,7 +42,7 @@ pub fn Player.new(size: (Int, Int) = (80, 24)) -> Player {
   Player { app: App.new(), session: ui.Session.new(size) }
 }
 
-fn Player.frame(edit self) -> Frame {
+pub fn Player.frame(edit self) -> Frame {
   @session.render((edit provider) => with ui.View = edit provider { view.show(edit @app) })
 }
 
@@ -82,13 +82,6 @@ pub fn Player.watch_flight(edit self) -> Text {
   screen
 }
 
-// For each row of the screen, the text in a wanted style, without its spaces.
-pub fn Player.text_in(edit self, is_wanted: fn(Style) -> Bool) -> List<Text> {
-  @frame().runs().map(row => {
-    row.filter(run => is_wanted(run.style)).map(run => run.text.replace(" ", "")).join("")
-  })
-}
-
 // A player who has just opened this mission, counting from 1.
 pub fn Player.at(mission: Int) -> Player {
   var player = Player.new()
@@ -99,11 +92,3 @@ pub fn Player.at(mission: Int) -> Player {
 pub fn Player.wire(edit self, columns: Str) -> Text { @press(keys_for(columns)) }
 
 pub fn Player.wire_solution(edit self) -> Text { @wire(solution_of(@app.current + 1)) }
-
-// A screen's rows, without their borders or padding.
-pub fn rows_of(screen: Str) -> List<Text> {
-  screen.lines().map(row => row.replace("│", " ").words().list().join(" "))
-}
-
-// A paragraph that may be wrapped over these rows.
-pub fn unwrapped(rows: [Text]) -> Text { rows.filter(row => not row.is_empty()).join(" ") }

@@ -4,6 +4,7 @@ import ./support/model { Advice, Model }
 import ./support/player { Player, down, enter, escape, left, right, up }
 import ./support/tables { MissionNumber, keys_for, solution_of, winner }
 import ./support/layout { Part, unwrapped }
+import ./support/places { places_except }
 
 // The keys that the model knows. Those that toggle come most often.
 const keys = "12345678 12345678 jjjkhluuc"
@@ -359,7 +360,8 @@ test "a nudge isn't a step to undo, and a key that leaves the table alone leaves
 
 test "n does nothing on the menu, in a flight or in a dialog" {
   var player = Player.at(1)
-  screen = player.press(each(escape, enter, enter + enter, "?", "t", "ts", "1q"))
+  _ = player.press(each("1", "1c"))
+  screen = each(places_except([:wiring, :message_box])).visit(edit player)
   before = copy player.app
   expect player.press("nn") == screen and player.app == before
 }

@@ -7,6 +7,7 @@ import ./support/player {
   Player, alt, backspace, ctrl_c, enter, escape, every_key_with_alt, to_a_first_nudge,
 }
 import ./support/tables { winner }
+import ./support/places { Place, places_except }
 
 // The running program, and its terminal, which has shown this many bytes of its output.
 type Game { process: HostProcess, pane: tui.Pane = tui.Pane.new(80, 24, 0), shown_bytes: Size = 0 }
@@ -66,23 +67,14 @@ test "Esc closes the message box, and a key that comes a moment later is a key o
 }
 
 test "no key typed with Alt changes any screen or box, or ends the game" with scenarios {
-  (keys, shown) = each(
-    ("", "Wires: 2"),
-    (escape, "Missions: 0 of 10 won"),
-    (enter + enter, "DESIGN REJECTED"),
-    ("?", "How to play"),
-    ("t", "Your instructor says"),
-    ("ts", "One solution"),
-    ("q", "Leave the summer school?"),
-    ("mHi Dad", "Your message"),
-  )
-
+  // A flight changes the screen by itself, so it's left to the next test.
+  place = each(places_except([:flight]))
   (columns, rows) = each((80, 24), (40, 10))
   scenarios.run(main.main, autostart: false, () => {
     var game = Game.start()
-    _ = game.send(to_a_first_nudge)
-    whole = game.send(keys)
-    expect whole.contains(shown)
+    expect game.send(to_a_first_nudge).contains("Wires: 2")
+    whole = game.send(place.keys)
+    expect whole.contains(place.shown)
 
     before = game.resize(columns, rows)
     keys_that_act = every_key_with_alt().filter(key => game.send(key) != before)
@@ -93,9 +85,8 @@ test "no key typed with Alt changes any screen or box, or ends the game" with sc
 
 test "no key typed with Alt changes what the screen doesn't show, or a flight that's under way" {
   var player = Player.new()
-  _ = player.press(
-    to_a_first_nudge + each("", escape, enter, enter + enter, "?", "t", "q", "mHi Dad")
-  )
+  _ = player.press(to_a_first_nudge)
+  _ = each(Place.all).visit(edit player)
   for key in every_key_with_alt() {
     before = copy player.app
     _ = player.send(key)

@@ -3,6 +3,7 @@ import extra/tui
 import ./support/player { Player, backspace, ctrl_c, down, enter, escape, greeting, left }
 import ./support/tables { winner }
 import ./support/layout { Part }
+import ./support/places { places_except }
 
 // The draft and its length, as the box shows them.
 fn box_on(screen: Str) -> (Text, Text) {
@@ -76,7 +77,8 @@ test "a message isn't an undo step, or work that q asks about" {
 
 test "m opens nothing on the menu, in a flight or in a dialog" {
   var player = Player.at(1)
-  screen = player.press(each(escape, enter, enter + enter, "?", "t", "ts", "1q"))
+  _ = player.press(each("1", "1c"))
+  screen = each(places_except([:wiring, :message_box])).visit(edit player)
   before = copy player.app
   expect player.press("m") == screen and player.app == before
 }

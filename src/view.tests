@@ -4,6 +4,7 @@ import ./support/player { Player, ctrl_c, down, enter, escape, left, right, up }
 import ./verdict
 import ./support/tables { keys_for, loser, solution_of, winner }
 import ./support/layout { Part }
+import ./support/places { places_except }
 
 fn screen_after(keys: Str, mission: Int = 1) -> Text {
   var player = Player.at(mission)
@@ -420,7 +421,10 @@ test quits_after {
 
 test "outside the message box, Ctrl-C quits at once" {
   var player = Player.at(1)
-  _ = player.press("1" + each("", escape, enter, enter + enter, "?", "t", "ts", "q", "m{enter}"))
+
+  // The box mustn't keep the key once it has been closed.
+  _ = player.press(each("1", "1m{enter}"))
+  _ = each(places_except([:message_box])).visit(edit player)
   player.session.resize(each((80, 24), (40, 10)))
   _ = player.press(ctrl_c)
   expect player.session.has_quit()

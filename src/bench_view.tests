@@ -1,10 +1,10 @@
 // These tests compare all that the wiring screen says about a design with the plain model.
 import ./missions { missions }
+import ./support/layout { Part, unwrapped }
 import ./support/model { Advice, Model }
+import ./support/places { places_except }
 import ./support/player { Player, down, enter, escape, left, right, up }
 import ./support/tables { MissionNumber, keys_for, solution_of, winner }
-import ./support/layout { Part, unwrapped }
-import ./support/places { places_except }
 
 // The keys that the model knows. Those that toggle come most often.
 const keys = "12345678 12345678 jjjkhluuc"

@@ -1,7 +1,7 @@
 import ./missions { Mission, missions }
 import ./rules { BitCount, Rules, Slot }
-import ./verdict
 import ./support/tables { model_of }
+import ./verdict
 
 test "a message is cut into words and joined again" (message: Text, bits: BitCount) {
   flight = Flight.new(Design.new(Rules { bits, checks: 1 }), message)

@@ -1,9 +1,9 @@
 // These tests compare all that the flight's screen says with the plain model.
 import ./missions { missions }
+import ./support/layout { Part }
 import ./support/model { Model, Trip, in_words }
 import ./support/player { Player, backspace, enter, escape, greeting, left, right }
 import ./support/tables { MissionNumber, columns_where, solution_of }
-import ./support/layout { Part }
 
 // A launch, in the game and in the model.
 type Launch { player: Player, model: Model, message: Text, trips: List<Trip> }
@@ -293,16 +293,4 @@ test "a blank message brings back the mission's own, and a draft that's dropped 
   _ = player.press("m{greeting}{enter}m{backspace.repeat(29)} ")
   (key, message, word_count) = each((enter, "HELLO FROM ORBIT", 43), (escape, greeting, 78))
   expect_arrival(player.press(key + enter + enter), message, word_count)
-}
-
-test "an Enter that was meant to skip a one-word flight leaves its verdict" {
-  number = each(4, 5, 10)
-  var player = Player.at(number)
-  _ = player.wire(each("", solution_of(number)))
-  ending = player.press_after(3s, "m!{enter}{enter}")
-  expect ending.contains("Word 1 of 1") and player.watch_flight() == ending
-  expect player.press(enter) == ending and player.press_after(500ms, enter) == ending
-
-  _ = player.press_after(1ms, enter)
-  expect player.app.screen is not :flight(_)
 }

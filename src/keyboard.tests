@@ -1,39 +1,13 @@
 // These tests send keys as a terminal does. Most run the real main, on a simulated machine.
 import tasks
-import extra/tui
-import server/scenarios { HostProcess }
+import server/scenarios
 import ./main
+import ./support/game { Game }
+import ./support/places { Place, places_except }
 import ./support/player {
   Player, alt, backspace, ctrl_c, enter, escape, every_key_with_alt, to_a_first_nudge,
 }
 import ./support/tables { winner }
-import ./support/places { Place, places_except }
-
-// The running program, and its terminal, which has shown this many bytes of its output.
-type Game { process: HostProcess, pane: tui.Pane = tui.Pane.new(80, 24, 0), shown_bytes: Size = 0 }
-
-fn Game.start() -> Game {
-  var game = Game { process: scenarios.start_command("", has_terminal: true) }
-  expect game.send("").contains("First Light")
-  game
-}
-
-// Sends these bytes in one write, and returns the screen a fifth of a second later.
-fn Game.send(edit self, bytes: Str) -> Text {
-  @process.type_text(bytes)
-  _ = tasks.sleep(200ms)
-  output = @process.stdout_bytes()
-  _ = @pane.push(output[@shown_bytes..])
-  @shown_bytes = output.size
-  expect @process.exit_code() is none
-  @pane.frame(0).text()
-}
-
-fn Game.resize(edit self, columns: tui.Dimension, rows: tui.Dimension) -> Text {
-  @process.resize(columns, rows)
-  @pane.resize(columns, rows)
-  @send("")
-}
 
 test "a key typed with Alt in the message box costs neither the draft, the table nor the star"
     with scenarios {

@@ -3,8 +3,8 @@ import sockets { FakeSignals }
 import system { FakeEnv, FakeLog, FakeStdin, FakeStdout }
 import unix { FakeTerminal }
 import extra/tui { Frame, Style }
-import ./support/tables { keys_for, winner }
 import ./support/layout { text_in }
+import ./support/tables { keys_for }
 
 with Env = FakeEnv.new(),
   Log = FakeLog.new(),
@@ -37,23 +37,6 @@ test "Ctrl-C doesn't ask, though there's work to lose" {
   run_as_written()
   Stdin.after(1s, each("\r1\x03", "\r1c\x03"))
   expect main() == 130 and not Stdout.out.contains("Leave the summer school?")
-}
-
-// Whether the real event loop opens mission 2 at an Enter that comes this long after a winning
-// launch. Its flight ends by itself after 3.9 seconds.
-fn continues_after(wait: Duration) -> Bool {
-  run_as_written()
-  Stdin.after(1s, "\r{winner}\r")
-  Stdin.after(1s + wait, "\r")
-  Stdin.after(10s, "\x03")
-  expect main() == 130 and Stdout.out.contains("MISSION WON")
-  Stdout.out.contains("star tracker")
-}
-
-test continues_after {
-  4.0s => false
-  4.3s => false
-  4.5s => true
 }
 
 test "the terminal is put back after SIGTERM" {

@@ -1,6 +1,6 @@
+import ./support/layout { Part }
 import ./support/player { Player, enter, escape }
 import ./support/tables { winner }
-import ./support/layout { Part }
 
 test "the menu gives each mission's terms, and stars only those that were won" {
   // Mission 3 is won and then cleared, and mission 4 is rejected.

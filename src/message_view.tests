@@ -1,9 +1,9 @@
 // These tests type in the message box, on a Session.
 import extra/tui
-import ./support/player { Player, backspace, ctrl_c, down, enter, escape, greeting, left }
-import ./support/tables { winner }
 import ./support/layout { Part }
 import ./support/places { places_except }
+import ./support/player { Player, backspace, ctrl_c, down, enter, escape, greeting, left }
+import ./support/tables { winner }
 
 // The draft and its length, as the box shows them.
 fn box_on(screen: Str) -> (Text, Text) {

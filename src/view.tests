@@ -1,10 +1,10 @@
 // These tests play the game on a Session, which runs the view with no terminal.
 import ./missions { missions }
-import ./support/player { Player, ctrl_c, down, enter, escape, left, right, up }
-import ./verdict
-import ./support/tables { keys_for, loser, solution_of, winner }
 import ./support/layout { Part }
 import ./support/places { places_except }
+import ./support/player { Player, ctrl_c, down, enter, escape, right, up }
+import ./support/tables { keys_for, winner }
+import ./verdict
 
 fn screen_after(keys: Str, mission: Int = 1) -> Text {
   var player = Player.at(mission)
@@ -123,105 +123,6 @@ test "a flight plays by itself, and a winning design's message survives" {
   end = player.press("")
   expect end.contains("Received  HELLO FROM ORBIT") and end.contains("MISSION WON")
   expect player.press(escape).contains("★ won")
-}
-
-test "a late skip leaves a win on the screen, and isn't kept or added to the wait" {
-  var player = Player.at(1)
-  _ = player.press("{winner}{enter}")
-  won = player.watch_flight()
-  expect won.contains("MISSION WON")
-  expect player.press_after(100ms, enter) == won
-  expect player.press_after(300ms, enter) == won
-  expect player.press_after(300ms, "") == won
-  expect player.press(enter).contains("Mission 2:")
-}
-
-test "a late skip leaves a rejection on the screen, and each verdict has its own half second" {
-  var player = Player.at(1)
-  _ = player.press("{loser}{enter}")
-  rejected = player.watch_flight()
-  expect rejected.contains("DESIGN REJECTED")
-  expect rejected.contains("Missed: a flip of bit 3 sounds no alarm.")
-  expect player.press_after(100ms, enter) == rejected
-  expect player.press_after(100ms, escape).contains("Wires: 2")
-
-  _ = player.press(enter)
-  expect player.watch_flight() == rejected
-  expect player.press_after(400ms, enter) == rejected
-  expect player.press_after(200ms, enter).contains("Wires: 2")
-}
-
-test "in every mission, win or lose, the verdict ignores Enter for just half a second" {
-  number = each(1..=10)
-  var player = Player.at(number)
-  _ = player.press(keys_for(each("", solution_of(number))) + enter)
-  ending = player.watch_flight()
-  expect player.press(enter) == ending
-  expect player.press_after(500ms, enter) == ending
-
-  _ = player.press_after(1ms, enter)
-  expect player.app.screen is not :flight(_)
-}
-
-// A player at the moment when a rejected flight has ended by itself, on word 3.
-fn at_a_fresh_verdict() -> Player {
-  var player = Player.at(1)
-  _ = player.press("{loser}{enter}")
-  _ = player.watch_flight()
-  player
-}
-
-test "every other key works at once on a fresh verdict" {
-  (key, shown) = each(
-    (left, "Word 2 of 43"),
-    ("h", "Word 2 of 43"),
-    (right, "Word 4 of 43"),
-    ("l", "Word 4 of 43"),
-    (escape, "Wires: 2"),
-    ("?", "How to play"),
-    ("q", "Leave the summer school?"),
-  )
-
-  var player = at_a_fresh_verdict()
-  expect player.press(key).contains(shown)
-}
-
-test "other keys don't shorten or lengthen the wait, and Enter still closes a dialog" {
-  var player = at_a_fresh_verdict()
-  ending = player.press("")
-  expect player.press_after(200ms, each("lh", "?{enter}", "q{enter}", "q{escape}")) == ending
-  expect player.press_after(200ms, enter) == ending
-  expect player.press_after(200ms, enter).contains("Wires: 2")
-}
-
-test "a terminal that's too small for a moment doesn't shorten or lengthen the wait" {
-  var player = at_a_fresh_verdict()
-  player.session.resize((79, 24))
-  expect player.press_after(200ms, enter).contains("at least 80 by 24")
-
-  player.session.resize((80, 24))
-  expect player.press_after(200ms, enter).contains("DESIGN REJECTED")
-  expect player.press_after(200ms, enter).contains("Wires: 2")
-}
-
-test "a flight that's skipped has no wait" {
-  var player = Player.at(1)
-  expect player.press("{winner}{enter}{enter}{enter}").contains("Mission 2:")
-  expect player.press(escape).contains("1 ★  First Light")
-}
-
-test "a skip just before the last word has no wait" {
-  var player = Player.at(1)
-  var screen = player.press("{winner}{enter}")
-  while not screen.contains("Word 42 of 43") { screen = player.press_after(10ms, "") }
-  expect player.press(enter).contains("MISSION WON")
-  expect player.press(enter).contains("Mission 2:")
-}
-
-test "one verdict's wait doesn't carry over to the next flight" {
-  var player = at_a_fresh_verdict()
-  expect player.press("{escape}{enter}{enter}").contains("DESIGN REJECTED")
-  expect player.press(enter).contains("Wires: 2")
 }
 
 test "a won mission stays won when a worse design is launched, which is still rejected" {

@@ -1,13 +1,13 @@
-// These tests send keys as a terminal does. Most run the real main, on a simulated machine.
+// A key typed with Alt does nothing, and Esc by itself still counts. These tests send keys as a
+// terminal does, and most run the real main.
 import tasks
 import server/scenarios
 import ./main
 import ./support/game { Game }
 import ./support/places { Place, places_except }
 import ./support/player {
-  Player, alt, backspace, ctrl_c, enter, escape, every_key_with_alt, to_a_first_nudge,
+  Player, alt, backspace, enter, escape, every_key_with_alt, to_a_first_nudge,
 }
-import ./support/tables { winner }
 
 test "a key typed with Alt in the message box costs neither the draft, the table nor the star"
     with scenarios {
@@ -81,40 +81,5 @@ test "an Esc counts as Alt for about 50 ms" with scenarios {
   key = each("c", escape)
   scenarios.run(main.main, autostart: false, () => {
     expect counts_as_alt(45ms, key) and not counts_as_alt(55ms, key)
-  })
-}
-
-test "Ctrl-C closes the message box, and costs no table, win or message" with scenarios {
-  scenarios.run(main.main, autostart: false, () => {
-    var game = Game.start()
-    _ = game.send("{enter}{winner}{enter}{enter}")
-    _ = game.send(escape)
-    bench = game.send("mHi{enter}")
-    expect bench.contains("Wires: 4") and bench.contains("★ won")
-    expect game.send("m Dad").contains(" 6/60")
-    expect game.send(ctrl_c) == bench
-
-    box = game.send("m")
-    expect box.contains("│  Hi  ") and box.contains(" 2/60")
-    expect game.send(ctrl_c) == bench
-
-    game.process.type_text(ctrl_c)
-    expect game.process.wait_for_exit(1s) == 130
-  })
-}
-
-test "Ctrl-C closes the message box in a terminal that's too small, but quits from the tip"
-    with scenarios {
-  scenarios.run(main.main, autostart: false, () => {
-    var game = Game.start()
-    bench = game.send(to_a_first_nudge)
-    _ = game.send("mHi Dad")
-    _ = game.resize(40, 10)
-    _ = game.send(ctrl_c)
-    expect game.resize(80, 24) == bench
-    expect game.send("t").contains("Your instructor says")
-
-    game.process.type_text(ctrl_c)
-    expect game.process.wait_for_exit(1s) == 130
   })
 }

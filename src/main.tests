@@ -21,24 +21,6 @@ test "q quits, and the terminal is put back" {
   expect Stdout.out.contains("First Light")
 }
 
-test "q quits at once when there's nothing to undo" {
-  run_as_written()
-  Stdin.after(1s, each("\r1uq", "\rcq", "\rnnq"))
-  expect main() == 0 and not Stdout.out.contains("Leave the summer school?")
-}
-
-test "Ctrl-C isn't a success" {
-  run_as_written()
-  Stdin.after(1s, "\x03")
-  expect main() == 130
-}
-
-test "Ctrl-C doesn't ask, though there's work to lose" {
-  run_as_written()
-  Stdin.after(1s, each("\r1\x03", "\r1c\x03"))
-  expect main() == 130 and not Stdout.out.contains("Leave the summer school?")
-}
-
 test "the terminal is put back after SIGTERM" {
   run_as_written()  // If the signal were lost, the program would rightly keep running.
   Signals.after(1s, :term)

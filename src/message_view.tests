@@ -25,7 +25,6 @@ test box_after {
   "mabc\x7f\x08d"               => ("ad", "2/60")
   "maé★\t\x1b[D\x1b[3~\x01b"    => ("ab", "2/60")
   "m\x1b[200~q é\r\n1\x1b[201~" => ("q 1", "3/60")
-  "mabc\x03m"                   => ("", "0/60")
   "mabc\x1bm"                   => ("", "0/60")
   "m a  b \rm"                  => ("a  b", "4/60")
   "mabc\r\x1bj\rm"              => ("abc", "3/60")

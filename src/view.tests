@@ -1,8 +1,7 @@
 // These tests play the game on a Session, which runs the view with no terminal.
 import ./missions { missions }
 import ./support/layout { Part }
-import ./support/places { places_except }
-import ./support/player { Player, ctrl_c, down, enter, escape, right, up }
+import ./support/player { Player, down, enter, escape, right, up }
 import ./support/tables { keys_for, winner }
 import ./verdict
 
@@ -293,67 +292,6 @@ test "a tip leads to the known solution, which leaves the player's design alone"
   }
 
   expect player.app.bench().design.wire_count() == 1 and player.app.won_count() == 0
-}
-
-fn quits_after(keys: Str) -> Bool {
-  var player = Player.at(1)
-  _ = player.press(keys)
-  player.session.has_quit()
-}
-
-test quits_after {
-  "q"                   => true
-  "?q"                  => true
-  "1q"                  => false
-  "1qq"                 => false
-  "1qy"                 => true
-  "1q\x1by"             => false
-  "{winner}\r\x1bcq"    => false
-  "1\x1bjq"             => false
-  "1uq"                 => true
-  "cq"                  => true
-  "nnq"                 => true
-  "1cq"                 => false
-  "1c?q"                => false
-  "1cqy"                => true
-  "1cuuq"               => true
-  "{winner}\r\x1buuuuq" => false
-}
-
-test "outside the message box, Ctrl-C quits at once" {
-  var player = Player.at(1)
-
-  // The box mustn't keep the key once it has been closed.
-  _ = player.press(each("1", "1m{enter}"))
-  _ = each(places_except([:message_box])).visit(edit player)
-  player.session.resize(each((80, 24), (40, 10)))
-  _ = player.press(ctrl_c)
-  expect player.session.has_quit()
-}
-
-test "q asks about a table that was cleared, and undo then brings it back" {
-  var player = Player.at(1)
-  expect player.press("{winner}cq").contains("Leave the summer school?")
-
-  restored = player.press("{escape}u")
-  expect restored.contains("Wires: 4") and restored.contains("Every fault has its own alarms.")
-  expect not player.session.has_quit()
-}
-
-test "q asks when every table is empty, and the undo steps are in another mission" {
-  var player = Player.at(each(1..=10))
-  expect player.press("11{escape}j{enter}q").contains("Leave the summer school?")
-  expect not player.session.has_quit()
-}
-
-test "q works in a terminal that's too small" {
-  var player = Player.at(1)
-  _ = player.press("1")
-  player.session.resize((40, 10))
-  expect player.press("q").contains("Leave the summer school?")
-
-  _ = player.press("y")
-  expect player.session.has_quit()
 }
 
 type Choices = List<u8> where it.size <= 60

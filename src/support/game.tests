@@ -35,3 +35,9 @@ pub fn Game.resize(edit self, columns: tui.Dimension, rows: tui.Dimension) -> Te
 }
 
 pub fn Game.has_ever_shown(self, text: Str) -> Bool { @process.stdout().contains(text) }
+
+// Sends these bytes, and returns the exit status, or none if the program is still running.
+pub fn Game.status_after(self, bytes: Str) -> Int? {
+  @process.type_text(bytes)
+  @process.wait_for_exit(1s)
+}

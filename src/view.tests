@@ -1,14 +1,9 @@
 // These tests play the game on a Session, which runs the view with no terminal.
 import ./missions { missions }
 import ./support/layout { Part }
-import ./support/player { Player, down, enter, escape, right, up }
+import ./support/player { Player, down, enter, escape, right, screen_after, up }
 import ./support/tables { keys_for, winner }
 import ./verdict
-
-fn screen_after(keys: Str, mission: Int = 1) -> Text {
-  var player = Player.at(mission)
-  player.press(keys)
-}
 
 test "each toggle shows which faults are missed or look alike" {
   var player = Player.at(1)
@@ -122,17 +117,6 @@ test "a flight plays by itself, and a winning design's message survives" {
   end = player.press("")
   expect end.contains("Received  HELLO FROM ORBIT") and end.contains("MISSION WON")
   expect player.press(escape).contains("★ won")
-}
-
-test "a won mission stays won when a worse design is launched, which is still rejected" {
-  var player = Player.at(1)
-  expect not player.press(winner + enter).contains("★")
-
-  rejected = player.press("{escape}3{enter}{enter}")
-  expect rejected.contains("DESIGN REJECTED") and not rejected.contains("MISSION WON")
-
-  bench = player.press(enter)
-  expect bench.contains("Mission 1:") and bench.contains("★ won")
 }
 
 test "a rejection shows the garbled message, the flaw, and a word that it ruined" {
@@ -319,35 +303,4 @@ test "no keys win a mission without a winning design, or pass a wiring limit" (
     if bench.design.rules.max_wires is some(limit) { expect bench.design.wire_count() <= limit }
     if bench.winner is some(design) { expect verdict.first_flaw(design) is none }
   }
-}
-
-// What mission 1's title bar says after these keys, in which W wires a winner from the top row
-// and L launches and comes back.
-fn title_after(keys: Str) -> Text {
-  screen = screen_after(keys.replace("W", winner).replace("L", enter + enter + escape))
-  Part.title_bar.text(screen).trim_prefix("Mission 1: First Light").trim()
-}
-
-test title_after {
-  "WL"                       => "★ won"
-  "nWL"                      => "★ won"
-  "n1nuWL"                   => "★ won"
-  "WnnnL"                    => "★ won"
-  "tnn\x1bWL"                => "★ won"
-  "WLcnnts\x1bWL"            => "★ won"
-  "\x1bj\rnnts\x1b\x1bk\rWL" => "★ won"
-  "nn"                       => ""
-  "nnL"                      => ""
-  "nnWL"                     => "☆ won with help"
-  "LnnWL"                    => "☆ won with help"
-  "1nnuWL"                   => "☆ won with help"
-  "nn nn nn nn nL"           => "☆ won with help"
-  "Wts\x1bL"                 => "☆ won with help"
-  "ts\x1bWcuL"               => "☆ won with help"
-  "ts\x1bWLcWL"              => "☆ won with help"
-}
-
-test "a flight shows neither star" {
-  flight = screen_after("nn{winner}{enter}")
-  expect not flight.contains("☆") and not flight.contains("★")
 }

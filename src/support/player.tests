@@ -92,3 +92,9 @@ pub fn Player.at(mission: Int) -> Player {
 pub fn Player.wire(edit self, columns: Str) -> Text { @press(keys_for(columns)) }
 
 pub fn Player.wire_solution(edit self) -> Text { @wire(solution_of(@app.current + 1)) }
+
+// The screen after these keys, in a mission that has just been opened.
+pub fn screen_after(keys: Str, mission: Int = 1) -> Text {
+  var player = Player.at(mission)
+  player.press(keys)
+}

@@ -179,3 +179,14 @@ test "after any keys, the box agrees with a plain model, and the game is as it w
     expect player.app.outbox.message == kept and player.app.benches == before
   }
 }
+
+test "every wiring screen and the help mention m, with nothing cut off" {
+  var player = Player.at(each(1..=10))
+  expect Part.message_hint.text(player.press("")) == "m send a message of your own"
+
+  help = player.press("?")
+  expect Part.help_box.text(help).contains("m lets you type your own message")
+
+  rows = Part.help_box.rows(help)
+  expect rows[0].contains("How to play") and rows.last() == "Esc close"
+}

@@ -1,8 +1,9 @@
-// These tests follow the missions' tips a column at a time, and judge the tables by the plain
-// model.
+// What the missions' tips say, and whether a student who follows them wins.
 import random
 import ./missions { Mission, missions }
+import ./support/layout { Part }
 import ./support/model
+import ./support/player { Player, enter, escape, screen_after }
 
 // The columns that are wired so far, each with a binary digit for each check.
 type Table = List<Int>
@@ -33,7 +34,7 @@ fn student_wins(mission: Mission, edit rng: random.Rng) -> Bool {
   true
 }
 
-// Mission 9's tip is about a whole table, and view.tests tries every table that follows it.
+// Mission 9's tip is about a whole table, so it has its own test below.
 test "most students who follow a tip win" {
   mission = missions[each(1, 2, 3, 4, 5, 6, 7, 8, 10) - 1]
   var rng = random.new(1), wins = 0
@@ -65,4 +66,77 @@ test "as mission 8's tip says, nothing fits bit 7 if every column is as cheap as
   }
 
   expect tables.size == 24 and tables.all(columns => next_tables(mission, columns).is_empty())
+}
+
+test "mission 8's tip says how to avoid the dead end, and following it earns a star" {
+  var player = Player.at(8)
+  box = Part.tip_box.text(player.press("t"))
+  expect box.contains(
+    "If every column is as cheap as it can be, nothing fits bit 7. So give bit 1 one wire and bit 2 "
+      + "all four. Then work from left to right, taking a cheapest column that doesn't clash. Each "
+      + "new column uses up two sets of alarms: its own, and its difference from the column before."
+  )
+
+  expect box.contains("costs the mission's ★") and box.contains("s show a solution Esc close")
+
+  _ = player.press(escape)
+  expect player.wire("A, ABCD, C, D, B, AC, BC").contains("Wires: 12/12")
+  expect player.press(enter + enter).contains("MISSION WON")
+  expect player.press(escape).contains("★ won")
+}
+
+test "mission 8's solution follows its tip, and a table that ignores the tip can win too" {
+  var player = Player.at(8)
+
+  // Read downward, it's A, ABCD, B, C, D, AB, AD.
+  expect Part.solution_box.text(player.press("ts"))
+    .contains("A ● ● · · · ● ● B · ● ● · · ● · C · ● · ● · · · D · ● · · ● · ●")
+
+  _ = player.press(escape)
+  _ = player.wire("A, B, C, D, AC, BCD, AD")
+  expect player.press(enter + enter).contains("MISSION WON")
+  expect player.press(escape).contains("☆ won with help")
+}
+
+test "mission 9's tip says how to order the columns" {
+  expect Part.tip_box.text(screen_after("t", mission: 9)).contains(
+    "The check bits already use A, B, A+B, B+C and so on. Give each data bit its own two checks "
+      + "that aren't next to each other. Order matters: let no two neighbors share a check, not even "
+      + "bit 5 and check bit A."
+  )
+}
+
+// Every table that follows mission 9's tip, as the two checks that each bit is wired to.
+fn tables_that_follow_tip_9() -> List<List<Text>> {
+  pairs: List<Text> = ["AC", "AD", "AE", "BD", "BE", "CE"]
+  var tables: List<List<Text>> = [[]]
+  for _ in 0..5 {
+    tables = tables.flat_map(columns => {
+      neighbor = columns.last() else ""
+      pairs
+        .filter(pair => not columns.has(pair) and not pair.bytes.any(check => neighbor.has(check)))
+        .map(pair => columns + [pair])
+    })
+  }
+
+  tables.filter(columns => not columns[4].has('A'))
+}
+
+// The screen that ends this table's flight in mission 9.
+fn ending_for(columns: [Text]) -> Text {
+  var player = Player.at(9)
+  expect player.wire(columns.join(", ")).contains("Wires: 10/12")
+  Part.outcome.text(player.press(enter + enter))
+}
+
+test "six of the seven tables that follow mission 9's tip win" {
+  tables = tables_that_follow_tip_9()
+  winners = tables.filter(columns => ending_for(columns).contains("MISSION WON"))
+  expect tables.size == 7 and winners.size == 6
+  expect winners.has(["AC", "BD", "CE", "AD", "BE"])
+
+  seventh: List<Text> = ["AE", "BD", "CE", "AD", "BE"]
+  expect tables.has(seventh) and ending_for(seventh).contains("DESIGN REJECTED")
+  expect ending_for(seventh)
+    .contains("Alike: the double flip 1+2 and the double flip 4+5 both sound alarms A, B, D and E.")
 }

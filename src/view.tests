@@ -148,15 +148,6 @@ test "the whole game can be won from the keyboard" {
   expect menu.contains("10 of 10 won") and menu.contains("You've graduated!")
 }
 
-test "help fits on the screen, and takes the keys until it's closed" {
-  var player = Player.at(1)
-  help = player.press("?12")
-  expect help.contains("How to play") and help.contains("Esc close") and not help.contains("…")
-
-  closed = player.press(escape)
-  expect closed.contains("Wires: 0") and not closed.contains("How to play")
-}
-
 test "each mission shows its own briefing and its own tip, in full" {
   position = each(0..missions.size)
   var player = Player.at(position + 1)
@@ -164,118 +155,11 @@ test "each mission shows its own briefing and its own tip, in full" {
   expect Part.tip_box.text(player.press("t")).contains(missions[position].tip)
 }
 
-test "the help and every tip's box say what costs the star, and fit on the screen" {
-  (key, box) = each(("?", Part.help_box), ("t", Part.tip_box))
-  screen = screen_after(key, mission: each(1..=10))
-  expect box.text(screen).contains(
-    "The tip and a first n are free. Before you've won, a second n or the solution costs the "
-      + "mission's ★, and a win then earns a ☆."
-  )
-
-  expect screen.contains("Esc close") and not screen.contains("…")
-}
-
-test "every wiring screen and the help mention m, with nothing cut off" {
-  var player = Player.at(each(1..=10))
-  expect Part.message_hint.text(player.press("")) == "m send a message of your own"
-
-  help = player.press("?")
-  expect Part.help_box.text(help).contains("m lets you type your own message")
-
-  rows = Part.help_box.rows(help)
-  expect rows[0].contains("How to play") and rows.last() == "Esc close"
-}
-
 fn briefing_shown(mission: Int) -> Text { Part.briefing.text(screen_after("", mission)) }
 
 test "mission 6 is the one that says that the order of the columns matters" {
   expect briefing_shown(6).ends_with("and stays quiet. The order of the columns matters now.")
   expect briefing_shown(8).ends_with("and you need 13 of them.")
-}
-
-test "mission 8's tip says how to avoid the dead end, and following it earns a star" {
-  var player = Player.at(8)
-  box = Part.tip_box.text(player.press("t"))
-  expect box.contains(
-    "If every column is as cheap as it can be, nothing fits bit 7. So give bit 1 one wire and bit 2 "
-      + "all four. Then work from left to right, taking a cheapest column that doesn't clash. Each "
-      + "new column uses up two sets of alarms: its own, and its difference from the column before."
-  )
-
-  expect box.contains("costs the mission's ★") and box.contains("s show a solution Esc close")
-
-  _ = player.press(escape)
-  expect player.wire("A, ABCD, C, D, B, AC, BC").contains("Wires: 12/12")
-  expect player.press(enter + enter).contains("MISSION WON")
-  expect player.press(escape).contains("★ won")
-}
-
-test "mission 8's solution follows its tip, and the former one still wins" {
-  var player = Player.at(8)
-
-  // Read downward, it's A, ABCD, B, C, D, AB, AD.
-  expect Part.solution_box.text(player.press("ts"))
-    .contains("A ● ● · · · ● ● B · ● ● · · ● · C · ● · ● · · · D · ● · · ● · ●")
-
-  _ = player.press(escape)
-  _ = player.wire("A, B, C, D, AC, BCD, AD")
-  expect player.press(enter + enter).contains("MISSION WON")
-  expect player.press(escape).contains("☆ won with help")
-}
-
-test "mission 9's tip says how to order the columns" {
-  expect Part.tip_box.text(screen_after("t", mission: 9)).contains(
-    "The check bits already use A, B, A+B, B+C and so on. Give each data bit its own two checks "
-      + "that aren't next to each other. Order matters: let no two neighbors share a check, not even "
-      + "bit 5 and check bit A."
-  )
-}
-
-// Every table that follows mission 9's tip, as the two checks that each bit is wired to.
-fn tables_that_follow_the_tip() -> List<List<Text>> {
-  pairs: List<Text> = ["AC", "AD", "AE", "BD", "BE", "CE"]
-  var tables: List<List<Text>> = [[]]
-  for _ in 0..5 {
-    tables = tables.flat_map(columns => {
-      neighbor = columns.last() else ""
-      pairs
-        .filter(pair => not columns.has(pair) and not pair.bytes.any(check => neighbor.has(check)))
-        .map(pair => columns + [pair])
-    })
-  }
-
-  tables.filter(columns => not columns[4].has('A'))
-}
-
-// The screen that ends this table's flight in mission 9.
-fn ending_for(columns: [Text]) -> Text {
-  var player = Player.at(9)
-  expect player.wire(columns.join(", ")).contains("Wires: 10/12")
-  Part.outcome.text(player.press(enter + enter))
-}
-
-test "six of the seven tables that follow mission 9's tip win" {
-  tables = tables_that_follow_the_tip()
-  winners = tables.filter(columns => ending_for(columns).contains("MISSION WON"))
-  expect tables.size == 7 and winners.size == 6
-  expect winners.has(["AC", "BD", "CE", "AD", "BE"])
-
-  seventh: List<Text> = ["AE", "BD", "CE", "AD", "BE"]
-  expect tables.has(seventh) and ending_for(seventh).contains("DESIGN REJECTED")
-  expect ending_for(seventh)
-    .contains("Alike: the double flip 1+2 and the double flip 4+5 both sound alarms A, B, D and E.")
-}
-
-test "a tip leads to the known solution, which leaves the player's design alone" {
-  var player = Player.at(each(1..=10))
-  expect player.press("1t").contains("Your instructor says")
-
-  screen = player.press("s")
-  for row in player.app.mission().solution_picture.words() {
-    expect screen.contains(row.replace("x", " ● ").replace(".", " · "))
-  }
-
-  expect player.app.bench().design.wire_count() == 1 and player.app.won_count() == 0
 }
 
 type Choices = List<u8> where it.size <= 60

@@ -1,8 +1,9 @@
-// These tests compare all that the wiring screen says about a design with the plain model.
+// The wiring screen. Most of these tests compare all that it says about a design with the plain
+// model.
 import ./missions { missions }
 import ./support/layout { Part, unwrapped }
 import ./support/model { Advice, Model }
-import ./support/player { Player, down, left, right, up }
+import ./support/player { Player, down, enter, escape, left, right, screen_after, up }
 import ./support/tables { MissionNumber, keys_for, solution_of }
 
 // The keys that the model knows. Those that toggle come most often.
@@ -223,4 +224,39 @@ test "the key bar has every key" {
   var player = Player.at(1)
   expect Part.key_bar.text(player.press(""))
     == "←↑↓→ move Space wire Enter launch u undo c clear n nudge t tip ? help Esc menu"
+}
+
+test "each toggle shows which faults are missed or look alike" {
+  var player = Player.at(1)
+  expect player.press("").contains("Missed: a flip of bit 1 sounds no alarm.")
+
+  alike = player.press(" {right} ")
+  expect alike.contains("1   A· = 2") and alike.contains("2   A· = 1")
+  expect alike.contains("3   ·· missed") and alike.contains("0 of 3 identified")
+  expect alike.contains("Alike: a flip of bit 1 and a flip of bit 2 both sound alarm A.")
+
+  solved = player.press("{down} 3")
+  expect solved.contains("2   AB ok") and solved.contains("Every fault has its own alarms.")
+}
+
+test "hjkl move the cursor, c clears and u undoes" {
+  expect screen_after("jll hk ").contains(" A   · [●] · ")
+  expect screen_after("123c").contains("Wires: 0")
+  expect screen_after("123cu").contains("Wires: 3")
+}
+
+test "each mission keeps its own undo steps" {
+  var player = Player.at(1)
+  expect player.press("12{escape}j{enter}567u").contains("Wires: 2")
+  expect player.press("{escape}k{enter}u").contains("Wires: 1")
+}
+
+test "every mission's screen shows all of its faults, with nothing cut off" {
+  number = each(1..=10)
+  var player = Player.at(number)
+  screen = player.press("")
+  expect not screen.contains("…")
+  for fault in player.app.mission().rules.faults() {
+    expect screen.contains(" {fault.label().pad_end(3)} ")
+  }
 }

@@ -2,9 +2,9 @@
 import server/scenarios
 import ./main
 import ./support/game { Game }
-import ./support/layout { Part }
+import ./support/layout { box_on }
 import ./support/places { places_except }
-import ./support/player { Player, ctrl_c, enter, escape, to_a_first_nudge }
+import ./support/player { Player, ctrl_c, enter, escape, screen_after, to_a_first_nudge }
 import ./support/tables { winner }
 
 test "outside the message box, Ctrl-C quits at once" {
@@ -27,11 +27,7 @@ test "Ctrl-C isn't a success, and doesn't ask, though there may be work to lose"
   })
 }
 
-test "Ctrl-C drops a first draft" {
-  var player = Player.at(1)
-  box = player.press("mabc{ctrl_c}m")
-  expect Part.draft.text(box) == "" and Part.message_keys.text(box).ends_with(" 0/60")
-}
+test "Ctrl-C drops a first draft" { expect box_on(screen_after("mabc{ctrl_c}m")) == ("", "0/60") }
 
 test "Ctrl-C closes the message box, and costs no table, win or message" with scenarios {
   scenarios.run(main.main, autostart: false, () => {

@@ -1,9 +1,9 @@
-// These tests compare all that the flight's screen says with the plain model.
+// The flight's screen. Most of these tests compare all that it says with the plain model.
 import ./missions { missions }
 import ./support/layout { Part }
 import ./support/model { Model, Trip, in_words }
 import ./support/player { Player, backspace, enter, escape, greeting, left, right }
-import ./support/tables { MissionNumber, columns_where, solution_of }
+import ./support/tables { MissionNumber, columns_where, keys_for, solution_of, winner }
 
 // A launch, in the game and in the model.
 type Launch { player: Player, model: Model, message: Text, trips: List<Trip> }
@@ -293,4 +293,33 @@ test "a blank message brings back the mission's own, and a draft that's dropped 
   _ = player.press("m{greeting}{enter}m{backspace.repeat(29)} ")
   (key, message, word_count) = each((enter, "HELLO FROM ORBIT", 43), (escape, greeting, 78))
   expect_arrival(player.press(key + enter + enter), message, word_count)
+}
+
+test "a flight plays by itself, and a winning design's message survives" {
+  var player = Player.at(1)
+  start = player.press(winner + enter)
+  expect start.contains("Word 1 of 43") and not start.contains("WON")
+
+  for _ in 0..50 {
+    player.session.advance(100ms)
+    _ = player.press("")
+  }
+
+  end = player.press("")
+  expect end.contains("Received  HELLO FROM ORBIT") and end.contains("MISSION WON")
+  expect player.press(escape).contains("★ won")
+}
+
+test "a rejection shows the garbled message, the flaw, and a word that it ruined" {
+  var player = Player.at(1)
+  alike = player.press(keys_for("A, B, A") + enter + enter)
+  expect alike.contains("DESIGN REJECTED") and not alike.contains("Received  HELLO FROM ORBIT")
+  expect alike.contains("Alike: a flip of bit 1 and a flip of bit 3 both sound alarm A.")
+  expect alike.contains("fault 3 sounds alarm A") and alike.contains("fault 1 is blamed by mistake")
+  expect player.press("h").contains("fault 2 is blamed, and undone")
+
+  missed = player.press("{enter}3{enter}{enter}")
+  expect missed.contains("Mission 1:")
+    and missed.contains("Missed: a flip of bit 3 sounds no alarm.")
+  expect missed.contains("nothing is noticed") and player.app.won_count() == 0
 }

@@ -1,5 +1,5 @@
 import ./support/layout { Part }
-import ./support/player { Player, enter, escape }
+import ./support/player { Player, enter, escape, up }
 
 test "the menu gives each mission's terms, and stars only those that were won" {
   // Mission 3 is won and then cleared, and mission 4 is rejected.
@@ -22,4 +22,12 @@ test "the menu gives each mission's terms, and stars only those that were won" {
   ]
 
   expect not menu.contains("graduated")
+}
+
+test "the menu wraps around, and each mission keeps its own design" {
+  var player = Player.at(1)
+  expect player.press("12{escape}").contains("> 1    First Light")
+  expect player.press("{up}{enter}").contains("Mission 10: Graduation Flight")
+  expect player.press("").contains("Wires:  0/20")
+  expect player.press("{escape}j{enter}").contains("Wires: 2")
 }

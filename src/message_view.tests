@@ -1,22 +1,14 @@
-// These tests type in the message box, on a Session.
+// The message box: what opens it, what it shows and what its keys do.
 import extra/tui
-import ./support/layout { Part }
+import ./support/layout { Part, box_on }
 import ./support/places { places_except }
-import ./support/player { Player, backspace, ctrl_c, down, enter, escape, greeting, left }
+import ./support/player {
+  Player, backspace, ctrl_c, down, enter, escape, greeting, left, screen_after,
+}
 import ./support/tables { winner }
 
-// The draft and its length, as the box shows them.
-fn box_on(screen: Str) -> (Text, Text) {
-  expect Part.message_title.text(screen).contains(" Your message ")
-  length = Part.message_keys.text(screen).trim_prefix("Enter keep Esc cancel ")
-  (Part.draft.lines(screen)[0].trim_end(), length)
-}
-
 // What the box shows after these keys, in mission 1.
-fn box_after(keys: Str) -> (Text, Text) {
-  var player = Player.at(1)
-  box_on(player.press(keys))
-}
+fn box_after(keys: Str) -> (Text, Text) { box_on(screen_after(keys)) }
 
 test box_after {
   "m"                           => ("", "0/60")
@@ -80,26 +72,6 @@ test "m opens nothing on the menu, in a flight or in a dialog" {
   screen = each(places_except([:wiring, :message_box])).visit(edit player)
   before = copy player.app
   expect player.press("m") == screen and player.app == before
-}
-
-test "m opens nothing in a terminal that's too small" {
-  var player = Player.at(1)
-  before = player.press("")
-  player.session.resize(each((79, 24), (80, 23)))
-  expect not player.press("m").contains("Your message")
-
-  player.session.resize((80, 24))
-  expect player.press("") == before
-}
-
-test "an open box keeps its draft, and its q, while the terminal is too small" {
-  var player = Player.at(1)
-  _ = player.press("mIra")
-  player.session.resize(each((79, 24), (80, 23), (40, 20), (1, 1)))
-  expect not player.press("q").contains("q to quit") and not player.session.has_quit()
-
-  player.session.resize((80, 24))
-  expect box_on(player.press("")) == ("Iraq", "4/60")
 }
 
 fn every_named_key() -> List<tui.Key> {

@@ -1,3 +1,6 @@
+import ./support/layout { Part }
+import ./support/player { Player, screen_after }
+
 test "each known solution fits its table and its limits, and wins" {
   mission = missions[each(0..missions.size)]
   rules = mission.rules
@@ -42,4 +45,18 @@ test terms {
   8  => (7, 4, false, true, 12, none)
   9  => (5, 5, true, true, 12, 3)
   10 => (8, 5, true, true, 20, 5)
+}
+
+test "each mission shows its own briefing and its own tip, in full" {
+  position = each(0..missions.size)
+  var player = Player.at(position + 1)
+  expect Part.briefing.text(player.press("")).contains(missions[position].briefing)
+  expect Part.tip_box.text(player.press("t")).contains(missions[position].tip)
+}
+
+fn briefing_shown(mission: Int) -> Text { Part.briefing.text(screen_after("", mission)) }
+
+test "mission 6 is the one that says that the order of the columns matters" {
+  expect briefing_shown(6).ends_with("and stays quiet. The order of the columns matters now.")
+  expect briefing_shown(8).ends_with("and you need 13 of them.")
 }

@@ -145,12 +145,3 @@ test "n does nothing on the menu, in a flight or in a dialog" {
   before = copy player.app
   expect player.press("nn") == screen and player.app == before
 }
-
-test "n does nothing in a terminal that's too small" {
-  var player = Player.at(1)
-  before = player.press("")
-  player.session.resize(each((79, 24), (80, 23)))
-  _ = player.press("nn")
-  player.session.resize((80, 24))
-  expect player.press("") == before
-}

@@ -53,6 +53,13 @@ pub fn Part.styled(self, frame: Frame, is_wanted: fn(Style) -> Bool) -> List<Tex
   text_in(frame, is_wanted)[@top..@bottom].map(row => row.replace(" ", ""))
 }
 
+// The draft and its length, as the message box shows them.
+pub fn box_on(screen: Str) -> (Text, Text) {
+  expect Part.message_title.text(screen).contains(" Your message ")
+  length = Part.message_keys.text(screen).trim_prefix("Enter keep Esc cancel ")
+  (Part.draft.lines(screen)[0].trim_end(), length)
+}
+
 // For each row of the screen, the text in a wanted style.
 pub fn text_in(frame: Frame, is_wanted: fn(Style) -> Bool) -> List<Text> {
   frame.runs().map(row => row.filter(run => is_wanted(run.style)).map(run => run.text).join(""))

@@ -1,6 +1,7 @@
 // The help, and the boxes that show a tip and a solution. What the tips advise is in tips.tests.
 import ./support/layout { Part }
-import ./support/player { Player, escape, screen_after }
+import ./support/player { Player, enter, escape, screen_after }
+import ./support/tables { winner }
 
 test "help fits on the screen, and takes the keys until it's closed" {
   var player = Player.at(1)
@@ -32,4 +33,26 @@ test "a tip leads to the known solution, which leaves the player's design alone"
   }
 
   expect player.app.bench().design.wire_count() == 1 and player.app.won_count() == 0
+}
+
+test "the quit question takes the tip's place, and Enter only closes the solution" {
+  var player = Player.at(1)
+  bench = player.press("1")
+  expect bench.contains("Wires: 1")
+
+  question = player.press("tq")
+  expect question.contains("Leave the summer school?")
+  expect not question.contains("Your instructor says")
+  expect player.press(escape) == bench
+  expect player.press("ts{enter}") == bench
+}
+
+test "a flight plays on behind the help" {
+  var player = Player.at(1)
+  _ = player.press("{winner}{enter}?")
+  expect player.watch_for(5s).contains("How to play")
+
+  ending = player.press(enter)
+  expect ending.contains("Word 43 of 43") and ending.contains("MISSION WON")
+  expect not ending.contains("How to play")
 }

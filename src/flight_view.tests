@@ -300,12 +300,7 @@ test "a flight plays by itself, and a winning design's message survives" {
   start = player.press(winner + enter)
   expect start.contains("Word 1 of 43") and not start.contains("WON")
 
-  for _ in 0..50 {
-    player.session.advance(100ms)
-    _ = player.press("")
-  }
-
-  end = player.press("")
+  end = player.watch_for(5s)
   expect end.contains("Received  HELLO FROM ORBIT") and end.contains("MISSION WON")
   expect player.press(escape).contains("★ won")
 }

@@ -31,3 +31,13 @@ test "the menu wraps around, and each mission keeps its own design" {
   expect player.press("").contains("Wires:  0/20")
   expect player.press("{escape}j{enter}").contains("Wires: 2")
 }
+
+test "Esc changes nothing on the menu, and Space starts a mission" {
+  var player = Player.new()
+  menu = player.press("")
+  expect player.press(escape) == menu
+
+  bench = player.press("jj ")
+  expect Part.title_bar.text(bench) == "Mission 3: Who Checks the Checks?"
+  expect bench.contains("Wires: 0") and bench.contains("3 of 7 identified")
+}

@@ -72,6 +72,15 @@ pub fn Player.press_after(edit self, wait: Duration, keys: Str) -> Text {
   @press(keys)
 }
 
+// Returns the screen once this long has passed, in steps that are short enough for a flight to
+// play.
+pub fn Player.watch_for(edit self, time: Duration) -> Text {
+  step = 50ms
+  var screen = @press("")
+  for _ in 0..time.ms() / step.ms() { screen = @press_after(step, "") }
+  screen
+}
+
 // Lets a flight play, and returns the screen at the moment when its verdict shows.
 pub fn Player.watch_flight(edit self) -> Text {
   var screen = @press("")

@@ -1,6 +1,7 @@
 // What the missions' tips say, and whether a student who follows them wins.
 import random
-import ./missions { Mission, missions }
+import ./missions { missions }
+import ./rules { Rules }
 import ./support/layout { Part }
 import ./support/model
 import ./support/player { Player, enter, escape, screen_after }
@@ -8,16 +9,32 @@ import ./support/player { Player, enter, escape, screen_after }
 // The columns that are wired so far, each with a binary digit for each check.
 type Table = List<Int>
 
-// Every table that a student can make by wiring one more column. They take a cheapest column that
-// doesn't clash, and work from left to right, unless the tip says otherwise.
-fn next_tables(mission: Mission, columns: Table) -> List<Table> {
-  works_back = mission.tip.contains("Work back from bit 8")
-  wants_four = mission.tip.contains("bit 2 all four") and columns.size == 1
+// A student wires a column at a time, and always takes a cheapest one that doesn't clash. The
+// methods differ in where they start, and in whether bit 2 has to get four wires.
+type Method = left_to_right | four_wires_on_bit_2 | right_to_left
+
+table method_of_tip(mission_number: Int) -> Method {
+  8    => :four_wires_on_bit_2
+  10   => :right_to_left
+  else => :left_to_right
+}
+
+// The other tests follow the method, so this is what notices a tip that no longer gives it.
+test "each tip gives the method that its students follow here" {
+  number = each(1..=10)
+  tip = missions[number - 1].tip
+  expect tip.contains("bit 2 all four") == (method_of_tip(number) == :four_wires_on_bit_2)
+  expect tip.contains("Work back from bit 8") == (method_of_tip(number) == :right_to_left)
+}
+
+// Every table that a student can make by wiring one more column. The plain model finds the clashes.
+fn next_tables(rules: Rules, method: Method, columns: Table) -> List<Table> {
+  wants_four = method == :four_wires_on_bit_2 and columns.size == 1
   fitting = List
-    .filled_by(1 << mission.rules.checks, column => column)
+    .filled_by(1 << rules.checks, column => column)
     .filter(column => not wants_four or column.count_ones() == 4)
-    .map(column => if works_back { [column] + columns } else { columns + [column] })
-    .filter(longer => model.is_winner(mission.rules, longer))
+    .map(column => if method == :right_to_left { [column] + columns } else { columns + [column] })
+    .filter(longer => model.is_winner(rules, longer))
 
   fewest = fitting.map(longer => wire_count(longer)).min()
   fitting.filter(longer => wire_count(longer) == fewest)
@@ -25,10 +42,10 @@ fn next_tables(mission: Mission, columns: Table) -> List<Table> {
 
 fn wire_count(columns: Table) -> Int { columns.sum(column => column.count_ones()) }
 
-fn student_wins(mission: Mission, edit rng: random.Rng) -> Bool {
+fn student_wins(rules: Rules, method: Method, edit rng: random.Rng) -> Bool {
   var columns: Table = []
-  while columns.size < mission.rules.bits {
-    columns = rng.choice(next_tables(mission, columns)) else return false
+  while columns.size < rules.bits {
+    columns = rng.choice(next_tables(rules, method, columns)) else return false
   }
 
   true
@@ -36,10 +53,10 @@ fn student_wins(mission: Mission, edit rng: random.Rng) -> Bool {
 
 // Mission 9's tip is about a whole table, so it has its own test below.
 test "most students who follow a tip win" {
-  mission = missions[each(1, 2, 3, 4, 5, 6, 7, 8, 10) - 1]
+  number = each(1, 2, 3, 4, 5, 6, 7, 8, 10)
   var rng = random.new(1), wins = 0
   for _ in 0..100 {
-    if student_wins(mission, edit rng) { wins += 1 }
+    if student_wins(missions[number - 1].rules, method_of_tip(number), edit rng) { wins += 1 }
   }
 
   expect wins > 50
@@ -49,9 +66,10 @@ test "every table that follows mission 8's tip wins, and none meets a dead end o
   mission = missions[7]
   var tables: List<Table> = [[]]
   for _ in 0..7 {
-    dead_ends = tables.filter(columns => next_tables(mission, columns).is_empty())
+    dead_ends =
+      tables.filter(columns => next_tables(mission.rules, method_of_tip(8), columns).is_empty())
     expect dead_ends.size == 0
-    tables = tables.flat_map(columns => next_tables(mission, columns))
+    tables = tables.flat_map(columns => next_tables(mission.rules, method_of_tip(8), columns))
   }
 
   expect tables.size == 48
@@ -59,13 +77,14 @@ test "every table that follows mission 8's tip wins, and none meets a dead end o
 }
 
 test "as mission 8's tip says, nothing fits bit 7 if every column is as cheap as it can be" {
-  mission = Mission { ..missions[7], tip: "" }
+  rules = missions[7].rules
   var tables: List<Table> = [[]]
   for _ in 0..6 {
-    tables = tables.flat_map(columns => next_tables(mission, columns))
+    tables = tables.flat_map(columns => next_tables(rules, :left_to_right, columns))
   }
 
-  expect tables.size == 24 and tables.all(columns => next_tables(mission, columns).is_empty())
+  expect tables.size == 24
+    and tables.all(columns => next_tables(rules, :left_to_right, columns).is_empty())
 }
 
 test "mission 8's tip says how to avoid the dead end, and following it earns a star" {

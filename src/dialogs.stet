@@ -1,4 +1,4 @@
-// The boxes that open over a screen.
+// The boxes that open over a screen. Each handles its own keys, and the screen behind it gets none.
 import extra/term_ui as ui
 import ./app { App, Dialog }
 import ./bench_view
@@ -32,19 +32,19 @@ pub fn show(edit app: App, dialog: Dialog) {
 
   ui.dialog(dialog.name, dialog.title, width: :fixed(dialog.width), () => {
     ui.column(gap: 1, padding: (1, 0), () => match dialog {
-      :help => help()
+      :help => help(edit app)
       :tip => tip(edit app)
-      :solution => solution(app)
-      :quit => confirm_quit()
-      :message => if message_view.show(edit app.outbox) { app.dialog = none }
+      :solution => solution(edit app)
+      :quit => confirm_quit(edit app)
+      :message => message_view.show(edit app)
     })
-
-    if ui.is_pressed(:enter) { app.dialog = none }
-
-    // Anywhere else, the library quits at Ctrl-C.
-    if dialog is :message and ui.is_pressed(:char('c'), mods: :ctrl) { app.dialog = none }
-    if dialog is not :message and ui.is_pressed(:char('q')) { request_quit(edit app) }
   })
+}
+
+// The keys of a box that has nothing to type in.
+fn handle_enter_and_q(edit app: App) {
+  if ui.is_pressed(:enter) { app.dialog = none }
+  if ui.is_pressed(:char('q')) { request_quit(edit app) }
 }
 
 // Quits at once, unless that would lose the player's work.
@@ -60,15 +60,17 @@ pub fn request_quit(edit app: App) {
   if app.has_work() { app.dialog = :quit } else { ui.quit() }
 }
 
-fn confirm_quit() {
+fn confirm_quit(edit app: App) {
   ui.text("Your designs and wins aren't saved.")
   look.key_bar([("y", "quit"), ("Esc", "stay")])
   if ui.is_pressed(:char('y')) { ui.quit() }
+  handle_enter_and_q(edit app)
 }
 
-fn help() {
+fn help(edit app: App) {
   for paragraph in how_to_play { ui.text(paragraph) }
   look.key_bar([("Esc", "close")])
+  handle_enter_and_q(edit app)
 }
 
 fn tip(edit app: App) {
@@ -76,9 +78,11 @@ fn tip(edit app: App) {
   ui.text(price_of_help, style: look.warning)
   look.key_bar([("s", "show a solution"), ("Esc", "close")])
   if ui.is_pressed(:char('s')) { app.show_solution() }
+  handle_enter_and_q(edit app)
 }
 
-fn solution(app: App) {
+fn solution(edit app: App) {
   ui.column(() => bench_view.wiring_table(app.mission().solution(), none))
   look.key_bar([("Esc", "close")])
+  handle_enter_and_q(edit app)
 }

@@ -7,6 +7,7 @@ import ./flight_view
 import ./keyboard
 import ./look
 import ./menu_view
+import ./message_view
 
 // Every screen is laid out for this size, and is centered in a larger terminal.
 const width = 80
@@ -32,8 +33,7 @@ pub fn show(edit app: App) {
 }
 
 fn ask_for_room(app: App) {
-  // In the message box, q is only a letter.
-  way_out = if app.dialog == :message { "" } else { ", or press q to quit" }
+  way_out = if message_view.takes_every_letter(app) { "" } else { ", or press q to quit" }
   ui.text("Please make the terminal at least {width} by {height}{way_out}.")
 }
 

@@ -23,8 +23,6 @@ pub type App {
   pub screen: Screen = :menu,
   pub dialog: Dialog? = none,
   pub outbox: Outbox = Outbox.new(),
-  // An Esc has arrived, and may yet turn out to be Alt.
-  pub is_escape_held: Bool = false,
 }
   claim @current < @benches.size == missions.size
 

@@ -6,15 +6,26 @@ import extra/term_ui as ui
 // long, and is dropped along with any key that's already behind it.
 pub const escape_delay = 1ms
 
-// Returns true once for each Esc that's pressed by itself. `ui.is_pressed` never sees an Esc.
-pub fn is_escape_pressed(edit is_escape_held: Bool) -> Bool {
-  ui.intercept_keys(event => {
-    has_alt = is_escape_held or (event is :key(_, mods) and mods.has_alt)
-    is_escape_held = not has_alt and event is :key(:escape, :plain)
-    has_alt or is_escape_held
-  })
+pub type Keyboard {
+  // An Esc has arrived, and may yet turn out to be Alt.
+  is_escape_held: Bool = false,
+}
 
-  is_pressed = is_escape_held and ui.after("escape", escape_delay)
-  if is_pressed { is_escape_held = false }
-  is_pressed
+pub fn Keyboard.new() -> Keyboard { Keyboard {} }
+
+// Takes each key with Alt before any screen or box can see it. It holds each Esc back too, so
+// `ui.is_pressed` never sees one.
+pub fn Keyboard.drop_alt_keys(edit self) {
+  ui.intercept_keys(event => {
+    has_alt = @is_escape_held or (event is :key(_, mods) and mods.has_alt)
+    @is_escape_held = not has_alt and event is :key(:escape, :plain)
+    has_alt or @is_escape_held
+  })
+}
+
+// Hands over the Esc that's held, once no key has followed it. Returns true once for each.
+pub fn Keyboard.take_escape(edit self) -> Bool {
+  is_alone = @is_escape_held and ui.after("escape", escape_delay)
+  if is_alone { @is_escape_held = false }
+  is_alone
 }

@@ -65,6 +65,7 @@ test "no key typed with Alt changes what the screen doesn't show, or a flight th
     before = copy player.app
     _ = player.send(key)
     expect player.app == before and not player.session.has_quit()
+    expect player.keyboard == Keyboard.new()
   }
 }
 

@@ -7,6 +7,7 @@ import screen_io { ScreenIo }
 import terminal
 import extra/term_ui as ui
 import ./app { App }
+import ./keyboard { Keyboard }
 import ./view
 
 // Guard the Satellite's Bits: a puzzle about designing parity checks.
@@ -18,11 +19,14 @@ const time_to_stop = 5s
 // An Esc that another key follows within 50 ms is read as that key with Alt.
 const key_options = ui.Options { uses_mouse: false, uses_alt: true }
 
+// All that lasts from one key to the next.
+type State { app: App, keyboard: Keyboard }
+
 // Takes over the terminal, runs the view until it ends, and then puts the terminal back.
-fn run_on_screen(edit app: App) -> ui.Ending {
+fn run_on_screen(edit state: State) -> ui.Ending {
   (ending, received) = terminal.full_screen(time_to_stop, screen => with ScreenIo = screen.io() {
-    ui.run(edit app, key_options, (edit draft, edit provider) => with ui.View = edit provider {
-      view.show(edit draft)
+    ui.run(edit state, key_options, (edit draft, edit provider) => with ui.View = edit provider {
+      view.show(edit draft.app, edit draft.keyboard)
     })
   })
 
@@ -33,8 +37,8 @@ fn run_on_screen(edit app: App) -> ui.Ending {
 
 fn main() -> u8 {
   _ = cli.read<Options>("satellite") catch e { return cli.report(e) }
-  var app = App.new()
-  ending = run_on_screen(edit app) catch e {
+  var state = State { app: App.new(), keyboard: Keyboard.new() }
+  ending = run_on_screen(edit state) catch e {
     return io.report(1, "satellite: can't use the terminal: {e}")
   }
 

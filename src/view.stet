@@ -4,7 +4,7 @@ import ./app { App }
 import ./bench_view
 import ./dialogs
 import ./flight_view
-import ./keyboard
+import ./keyboard { Keyboard }
 import ./look
 import ./menu_view
 import ./message_view
@@ -14,11 +14,12 @@ const width = 80
 const height = 24
 
 // This runs again after every key or timer, so the state changes only inside a handler.
-pub fn show(edit app: App) {
+pub fn show(edit app: App, edit keyboard: Keyboard) {
   claim app.outbox.message == old app.outbox.message
     or (dialogs.show(dialog: :message) called and ui.is_pressed(key: :enter) returned true)
 
-  is_escape_pressed = keyboard.is_escape_pressed(edit app.is_escape_held)
+  keyboard.drop_alt_keys()
+  is_escape_pressed = keyboard.take_escape()
   ui.with_size((columns, rows) => {
     has_room = columns >= width and rows >= height
     if is_escape_pressed and (has_room or app.dialog is not none) { app.go_back() }

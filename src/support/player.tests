@@ -2,7 +2,7 @@
 import extra/term_ui as ui
 import extra/tui { Frame }
 import ../app { App }
-import ../keyboard
+import ../keyboard { Keyboard, escape_delay }
 import ../view
 import ./tables { keys_for, loser, solution_of }
 
@@ -36,14 +36,16 @@ pub const to_a_first_nudge = enter + loser + "n"
 
 pub const greeting = "Hello, Mom! I'm in orbit now."
 
-pub data Player { app: App, session: ui.Session }
+pub data Player { app: App, keyboard: Keyboard, session: ui.Session }
 
 pub fn Player.new(size: (Int, Int) = (80, 24)) -> Player {
-  Player { app: App.new(), session: ui.Session.new(size) }
+  Player { app: App.new(), keyboard: Keyboard.new(), session: ui.Session.new(size) }
 }
 
 pub fn Player.frame(edit self) -> Frame {
-  @session.render((edit provider) => with ui.View = edit provider { view.show(edit @app) })
+  @session.render((edit provider) => with ui.View = edit provider {
+    view.show(edit @app, edit @keyboard)
+  })
 }
 
 // Returns the text on the screen after a terminal has sent these bytes in one write.
@@ -58,7 +60,7 @@ pub fn Player.press(edit self, keys: Str) -> Text {
   for at in 0..keys.size {
     if keys[at] != '\x1b' or keys.get(at + 1) == '[' { continue }
     _ = @send(keys[start..at + 1])
-    @session.advance(keyboard.escape_delay)
+    @session.advance(escape_delay)
     _ = @frame()
     start = at + 1
   }

@@ -1,7 +1,7 @@
 // The state of the whole game. This module knows nothing about the screen.
 import ./bench { Bench }
 import ./flight { Flight }
-import ./missions { Mission, every_message_meets_every_fault, missions }
+import ./missions { Mission, missions, no_missions_message_is_empty }
 import ./outbox { Outbox }
 import ./playback { Playback }
 import ./verdict { wins }
@@ -113,7 +113,7 @@ pub fn App.launch(edit self, now: Duration) {
   trip = Flight.new(@bench().design, @message_to_send())
 
   // A rejected design can't get lucky, since the message isn't empty.
-  proof every_message_meets_every_fault()
+  proof no_missions_message_is_empty()
   prove if wins(trip.design) { trip.received() == trip.message.bytes } by {
     flight.a_winners_message_survives(trip)
   }

@@ -6,8 +6,9 @@ import ./support/model { Advice, Model }
 import ./support/player { Player, down, enter, escape, left, right, screen_after, up }
 import ./support/tables { MissionNumber, keys_for, solution_of }
 
-// The keys that the model knows. Those that toggle come most often.
-const keys = "12345678 12345678 jjjkhluuc"
+// The keys to draw from in any mission, of which those that toggle come most often. The model knows
+// n too, but is too slow to nudge a large table that's far from winning.
+const keys_without_nudges = "12345678 12345678 jjjkhluuc"
 
 // The model's bench.
 type Desk {
@@ -166,7 +167,8 @@ test "the screen is true after any keys" (
   choices: Choices,
 ) {
   setup = if starts_solved { keys_for(solution_of(number)) } else { "" }
-  expect_agreement(number, setup, choices.map(choice => keys[choice % keys.size]))
+  steps = choices.map(choice => keys_without_nudges[choice % keys_without_nudges.size])
+  expect_agreement(number, setup, steps)
 }
 
 // The model is only quick enough for any table in the two smallest missions.

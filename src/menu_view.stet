@@ -66,7 +66,7 @@ fn mission_row(app: App, position: Size) {
   number = "{position + 1}".pad_start(2)
   size = " {mission.rules.bits}     {mission.rules.checks}     "
   ui.label(
-    "{pointer}{number} {star}  {mission.title.pad_end(24)}{size}{wording.challenges(mission.rules)}",
+    "{pointer}{number} {star}  {mission.title.pad_end(24)}{size}{wording.complications(mission.rules)}",
     style: Style { reverse: is_chosen },
   )
 }

@@ -11,7 +11,7 @@ pub data Mission {
   rules: Rules,
   // As `Design.from_picture` reads it.
   solution_picture: Text,
-  // What a launch sends through the satellite's memory.
+  // What a launch sends, unless the student has kept a message of their own.
   message: Text,
 }
 
@@ -37,6 +37,12 @@ pub proof fn every_message_meets_every_fault() {
   claim every mission in missions { meets_every_fault(mission.rules, mission.message) }
 
   prove every_message_is_long_enough
+}
+
+pub proof fn no_missions_message_is_empty() {
+  claim every mission in missions { mission.message.size > 0 }
+
+  every_message_meets_every_fault()
 }
 
 pub const missions: List<Mission> = [

@@ -11,7 +11,7 @@ import ./verdict { wins }
 
 // The way from one table to another: how many wires and columns differ, and the wire to change
 // first. Routes compare by these fields in turn, which is the order in which a nudge prefers them.
-pub data Route { changes: Int, columns: Int, is_addition: Bool, bit: Bit, check: Check }
+pub data Route { changes: Int, column_count: Int, is_addition: Bool, bit: Bit, check: Check }
 
 Route is Ordered
 
@@ -42,7 +42,7 @@ pub spec fn is_winner(rules: Rules, design: Design) -> Bool {
 // Whether the route's numbers and its wire are true of these two tables.
 pub spec fn leads_to(route: Route, from: Design, to: Design) -> Bool {
   route.changes == changes_between(from, to)
-    and route.columns == columns_between(from, to)
+    and route.column_count == columns_between(from, to)
     and differ_at(from, to, route.slot())
     and route.is_addition == to.has_wire(route.slot())
 }
@@ -58,7 +58,7 @@ pub spec fn beats(route: Route, from: Design, to: Design) -> Bool {
         to.has_wire(slot),
         slot.bit,
         slot.check,
-      ) < (route.changes, route.columns, route.is_addition, route.bit, route.check)
+      ) < (route.changes, route.column_count, route.is_addition, route.bit, route.check)
   }
 }
 
@@ -91,7 +91,7 @@ pub fn best_route(design: Design) -> Route? {
 fn route_between(from: Columns, to: Columns) -> Route? {
   claim if result is some(route) {
     route.changes == changes_from(0, from, to)
-      and route.columns == columns_changed(from, to)
+      and route.column_count == columns_changed(from, to)
       and if route.is_addition {
         is_only_in(to, from, route.slot())
       } else {
@@ -115,7 +115,13 @@ fn route_between(from: Columns, to: Columns) -> Route? {
     columns += Int(from[bit] != to[bit])
   }
 
-  Route { changes, columns, is_addition: removal is none, bit: slot.bit, check: slot.check }
+  Route {
+    changes,
+    column_count: columns,
+    is_addition: removal is none,
+    bit: slot.bit,
+    check: slot.check,
+  }
 }
 
 fn first_wire_only_in(these: Columns, others: Columns) -> Slot? {

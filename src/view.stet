@@ -1,4 +1,6 @@
-// Chooses the screen to show, and handles the keys that aren't about one screen's own content.
+// Chooses the screen to show. It handles Esc, q and ?, which work on every screen. It also has the
+// wiring screen's Enter, t and m and the flight's Enter, since those need the whole App, and
+// bench_view and flight_view are given only their own part of it.
 import extra/term_ui as ui
 import ./app { App }
 import ./bench_view

@@ -60,7 +60,7 @@ fn first_change(route: Route) -> Text {
 }
 
 // What a mission adds to single flips of the data.
-pub fn challenges(rules: Rules) -> Text {
+pub fn complications(rules: Rules) -> Text {
   var parts = List<Text>()
   if rules.has_failing_checks { parts.push("check flips") }
   if rules.has_double_flips { parts.push("doubles") }

@@ -159,6 +159,11 @@ type Draft {
   changes: Int = 0,
 }
 
+const check_a = 0
+
+// A flip of a check bit sounds that check's alarm, and no other.
+fn alarms_of_check_bit(check: Check) -> Alarms { u8(1) << check }
+
 fn Draft.new(rules: Rules) -> Draft {
   claim every alarms: Alarms {
     ((result.taken & only(alarms)) != 0) == is_reserved(rules, alarms, rules.checks)
@@ -167,18 +172,23 @@ fn Draft.new(rules: Rules) -> Draft {
   claim result == Draft {
     bits_left: rules.bits,
     taken: result.taken,
-    neighbor: if rules.has_double_flips and rules.has_failing_checks { 1 } else { 0 },
+    neighbor: if rules.has_double_flips and rules.has_failing_checks { alarm_a } else { 0 },
   }
 
   var draft = Draft { bits_left: rules.bits, taken: only(0) }
   if not rules.has_failing_checks { return draft }
 
   for check in 0..rules.checks {
-    draft.taken |= only(u8(1) << check)
-    if rules.has_double_flips and check > 0 { draft.taken |= only(u8(0b11) << (check - 1)) }
+    draft.taken |= only(alarms_of_check_bit(check))
+
+    // Two neighboring check bits can flip together, which sounds both of their alarms.
+    if rules.has_double_flips and check > 0 {
+      draft.taken |= only(alarms_of_check_bit(check - 1) | alarms_of_check_bit(check))
+    }
   }
 
-  if rules.has_double_flips { draft.neighbor = 1 }
+  // The last data bit is chosen first, and check bit A lies right after it.
+  if rules.has_double_flips { draft.neighbor = alarms_of_check_bit(check_a) }
   draft
 }
 

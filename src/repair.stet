@@ -3,7 +3,7 @@
 part proofs/repair
 
 import ./design { Design, is_sounding, parity_is_linear, sets_are_equal }
-import ./memory { Bit, Cell, Check, Fault, Word, max_bits }
+import ./memory { Bit, Cell, Check, Fault, Word, max_bits, max_checks }
 import ./verdict { Flaw, first_flaw, is_listed_before, is_real, wins }
 
 // Adds the check bits that make every check even.

@@ -16,11 +16,14 @@ spec fn is_genuine(rules: Rules, own: Columns, best: Route?) -> Bool {
   }
 }
 
+// The set that has just alarm A, which is what a flip of check bit A sounds.
+const alarm_a: Alarms = 0b1
+
 // The alarms of the cell that can flip together with this bit and lies after it, or 0 if none does.
 spec fn neighbor_of(rules: Rules, columns: Columns, bit: Bit) -> Alarms {
   if not rules.has_double_flips { return 0 }
   if bit + 1 < rules.bits { return columns[bit + 1] }
-  if rules.has_failing_checks { 1 } else { 0 }
+  if rules.has_failing_checks { alarm_a } else { 0 }
 }
 
 // The alarms of a flip of this bit, and of its double flip with the next cell.
@@ -99,20 +102,21 @@ proof fn a_winners_columns_differ(winner: Design, bit: Bit, other: Bit) {
   a_winners_faults_differ(winner, fault_from(winner.rules, bit), fault_from(winner.rules, other))
 }
 
-// Whether these are no alarms, or those of a fault in the check bits alone.
+// Whether these are no alarms, or those of a fault in the check bits alone. That's one check's
+// alarm, or for a double flip the two adjacent bits of 0b11, shifted to the first of its checks.
 spec fn is_reserved(rules: Rules, alarms: Alarms, checks: Int) -> Bool {
   alarms == 0
     or rules.has_failing_checks and any check in 0..max_checks {
       check < checks
         and (alarms == 1 << check
-          or rules.has_double_flips and check > 0 and alarms == 3 << (check - 1))
+          or rules.has_double_flips and check > 0 and alarms == 0b11 << (check - 1))
     }
 }
 
 proof fn check_bits_give_their_alarms(design: Design, check: Check) {
   claim design.alarms_of(:single(:check_bit(check))) == 1 << check
   claim check == 0
-    or design.alarms_of(:double(:check_bit(check - 1), :check_bit(check))) == 3 << (check - 1)
+    or design.alarms_of(:double(:check_bit(check - 1), :check_bit(check))) == 0b11 << (check - 1)
 }
 
 proof fn data_faults_avoid_reserved_sets(winner: Design, fault: Fault) {
@@ -127,7 +131,7 @@ proof fn data_faults_avoid_reserved_sets(winner: Design, fault: Fault) {
       winner.alarms_of(fault) != 1 << check
         and not (winner.rules.has_double_flips
           and check > 0
-          and winner.alarms_of(fault) == 3 << (check - 1))
+          and winner.alarms_of(fault) == 0b11 << (check - 1))
     }
   } by {
     check_bits_give_their_alarms(winner, check)

@@ -55,7 +55,8 @@ proof fn a_wrong_guess_ruins(design: Design, fault: Fault, blamed: Fault) {
 
 // Whether only the table's data bits, and check bits, are set.
 spec fn is_in_memory(design: Design, word: Word) -> Bool {
-  ((word & 0xff) >> design.rules.bits) == 0 and word < 1 << 13
+  data_bits = word & ((1 << max_bits) - 1)
+  (data_bits >> design.rules.bits) == 0 and word < 1 << (max_bits + max_checks)
 }
 
 proof fn flips_are_in_memory(design: Design, fault: Fault) {

@@ -175,34 +175,3 @@ pub fn Design.from_columns(rules: Rules, columns: Columns) -> Design? {
 
   design
 }
-
-proof fn parity_of_fault(design: Design, fault: Fault, check: Check) {
-  claim design.is_odd(check, fault.flips()) == trips(design, fault, check)
-
-  match fault {
-    :single(cell) => parity_of_cell(design, cell, check)
-    :double(first, second) => parity_is_linear(design, first.mask(), second.mask(), check)
-  }
-}
-
-proof fn parity_of_cell(design: Design, cell: Cell, check: Check) {
-  claim design.is_odd(check, cell.mask()) == design.watches(check, cell)
-}
-
-pub proof fn parity_is_linear(design: Design, a: Word, b: Word, check: Check) {
-  claim design.is_odd(check, a ^ b) == (design.is_odd(check, a) != design.is_odd(check, b))
-}
-
-pub proof fn sets_are_equal(a: Alarms, b: Alarms) {
-  claim (a == b) == every check: Check { is_sounding(a, check) == is_sounding(b, check) }
-}
-
-pub proof fn a_counted_wire_exists(design: Design) {
-  claim if design.wire_count() > 0 {
-    any slot: Slot { design.has_wire(slot) }
-  }
-
-  if range_list(0, max_checks).first_where(check => design.rows[check] != 0) is some(check) {
-    prove design.has_wire(Slot { check, bit: design.rows[check].trailing_zeros() })
-  }
-}

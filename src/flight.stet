@@ -154,6 +154,14 @@ pub fn Flight.garbled_count(self) -> Size {
   count
 }
 
+// Whether every listed fault gets to strike a word that's full of the message.
+pub fn meets_every_fault(rules: Rules, message: Str) -> Bool {
+  message.size * 8 >= rules.faults().size * rules.bits
+}
+
+// The results that README.md cites. The lemmas behind them are in proofs/flight.stet.
+
+// A winning design brings any message home unchanged.
 pub proof fn a_winners_message_survives(flight: Flight) {
   require wins(flight.design)
 
@@ -166,11 +174,6 @@ pub proof fn a_winners_message_survives(flight: Flight) {
   same_bits_same_message(flight.received(), flight.message)
 }
 
-// Whether every listed fault gets to strike a word that's full of the message.
-pub fn meets_every_fault(rules: Rules, message: Str) -> Bool {
-  message.size * 8 >= rules.faults().size * rules.bits
-}
-
 // A winner's flight, and any that's long enough, begin with the first listed fault.
 pub proof fn most_flights_begin_at_the_first_fault(flight: Flight) {
   require wins(flight.design) or meets_every_fault(flight.design.rules, flight.message)
@@ -179,29 +182,14 @@ pub proof fn most_flights_begin_at_the_first_fault(flight: Flight) {
     passage.fault == flight.design.rules.faults()[position % flight.design.rules.faults().size]
   }
 
-  design = flight.design
-  if verdict.first_flaw(design) is some(flaw)
-      and design.rules.faults().find(flaw.victim()) is some(turn) {
-    the_victim_damages_data(design, flaw)
-    prove (turn + 1) * design.rules.bits <= flight.message.size * 8
-  }
+  most_first_turns_are_zero(flight.design, flight.message)
 }
 
+// A rejected design garbles any message, even one of a single letter.
 pub proof fn a_losers_message_is_garbled(flight: Flight) {
   require not wins(flight.design), flight.message.size > 0
 
   claim flight.received() != flight.message.bytes
 
-  design = flight.design
-  if verdict.first_flaw(design) is some(flaw)
-      and design.rules.faults().find(flaw.victim()) is some(turn) {
-    the_victim_damages_data(design, flaw)
-
-    // The victim strikes in its usual turn, or else it strikes the first word, which is full.
-    if is_garbled_at(design, flaw.victim(), turn, flight.message.size) {
-      a_damaged_word_garbles(flight, flaw.victim(), turn)
-    } else {
-      a_damaged_word_garbles(flight, flaw.victim(), 0)
-    }
-  }
+  if verdict.first_flaw(flight.design) is some(flaw) { the_victim_garbles(flight, flaw) }
 }

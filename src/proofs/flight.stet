@@ -12,6 +12,35 @@ proof fn the_victim_damages_data(design: Design, flaw: Flaw) {
   damage_ignores_the_data(design, 0, flaw.victim())
 }
 
+proof fn most_first_turns_are_zero(design: Design, message: Str) {
+  require wins(design) or meets_every_fault(design.rules, message)
+
+  claim first_turn(design, message) == 0
+
+  if verdict.first_flaw(design) is some(flaw)
+      and design.rules.faults().find(flaw.victim()) is some(turn) {
+    the_victim_damages_data(design, flaw)
+    prove (turn + 1) * design.rules.bits <= message.size * 8
+  }
+}
+
+proof fn the_victim_garbles(flight: Flight, flaw: Flaw) {
+  require verdict.first_flaw(flight.design) == flaw, flight.message.size > 0
+
+  claim flight.received() != flight.message.bytes
+
+  design = flight.design
+  the_victim_damages_data(design, flaw)
+  if design.rules.faults().find(flaw.victim()) is some(turn) {
+    // The victim strikes in its usual turn, or else it strikes the first word, which is full.
+    if is_garbled_at(design, flaw.victim(), turn, flight.message.size) {
+      a_damaged_word_garbles(flight, flaw.victim(), turn)
+    } else {
+      a_damaged_word_garbles(flight, flaw.victim(), 0)
+    }
+  }
+}
+
 proof fn a_damaged_word_garbles(flight: Flight, fault: Fault, position: Size) {
   require is_garbled_at(flight.design, fault, position, flight.message.size)
   require flight.design.rules.faults().get(first_turn(flight.design, flight.message) + position)

@@ -1,64 +1,6 @@
 // The lemmas that show that the search passes over no winner that could be the nearest.
 part of nearest
 
-spec fn is_only_in(these: Columns, others: Columns, slot: Slot) -> Bool {
-  is_sounding(these[slot.bit], slot.check) and not is_sounding(others[slot.bit], slot.check)
-}
-
-spec fn is_no_worse(best: Route?, other: Route?) -> Bool {
-  if other is some(route) { best is some(least) and least <= route } else { true }
-}
-
-// Whether it's the route to some winner, if it's a route at all.
-spec fn is_genuine(rules: Rules, own: Columns, best: Route?) -> Bool {
-  best is none or any winner: Design {
-    is_winner(rules, winner) and route_between(own, winner.columns()) == best
-  }
-}
-
-// The set that has just alarm A, which is what a flip of check bit A sounds.
-const alarm_a: Alarms = 0b1
-
-// The alarms of the cell that can flip together with this bit and lies after it, or 0 if none does.
-spec fn neighbor_of(rules: Rules, columns: Columns, bit: Bit) -> Alarms {
-  if not rules.has_double_flips { return 0 }
-  if bit + 1 < rules.bits { return columns[bit + 1] }
-  if rules.has_failing_checks { alarm_a } else { 0 }
-}
-
-// The alarms of a flip of this bit, and of its double flip with the next cell.
-spec fn sets_of(rules: Rules, columns: Columns, bit: Bit) -> AlarmSets {
-  only(columns[bit]) | only(columns[bit] ^ neighbor_of(rules, columns, bit))
-}
-
-// Whether the draft is the end of these columns, and rules out none of the rest.
-spec fn can_become(rules: Rules, own: Columns, draft: Draft, columns: Columns) -> Bool {
-  0 <= draft.bits_left <= rules.bits
-    and (every bit in 0..max_bits {
-      if bit < draft.bits_left {
-        (sets_of(rules, columns, bit) & draft.taken) == 0
-      } else {
-        draft.columns[bit] == columns[bit]
-      }
-    })
-    and (draft.bits_left == 0 or draft.neighbor == neighbor_of(rules, columns, draft.bits_left - 1))
-    and draft.wires == wires_from(draft.bits_left, columns)
-    and draft.changes <= changes_from(draft.bits_left, own, columns)
-}
-
-spec fn wires_from(first: Int, columns: Columns) -> Int {
-  range_list(0, max_bits).sum(bit => if bit < first { 0 } else { columns[bit].count_ones() })
-}
-
-spec fn changes_from(first: Int, own: Columns, columns: Columns) -> Int {
-  range_list(0, max_bits)
-    .sum(bit => if bit < first { 0 } else { (own[bit] ^ columns[bit]).count_ones() })
-}
-
-spec fn columns_changed(own: Columns, columns: Columns) -> Int {
-  range_list(0, max_bits).count(bit => own[bit] != columns[bit])
-}
-
 // The double flip that starts at this bit, or its single flip if there's none.
 spec fn fault_from(rules: Rules, bit: Bit) -> Fault {
   if rules.has_double_flips and bit + 1 < rules.bits {
@@ -100,17 +42,6 @@ proof fn a_winners_columns_differ(winner: Design, bit: Bit, other: Bit) {
   a_winners_faults_differ(winner, :single(:data_bit(bit)), fault_from(winner.rules, other))
   a_winners_faults_differ(winner, fault_from(winner.rules, bit), :single(:data_bit(other)))
   a_winners_faults_differ(winner, fault_from(winner.rules, bit), fault_from(winner.rules, other))
-}
-
-// Whether these are no alarms, or those of a fault in the check bits alone. That's one check's
-// alarm, or for a double flip the two adjacent bits of 0b11, shifted to the first of its checks.
-spec fn is_reserved(rules: Rules, alarms: Alarms, checks: Int) -> Bool {
-  alarms == 0
-    or rules.has_failing_checks and any check in 0..max_checks {
-      check < checks
-        and (alarms == 1 << check
-          or rules.has_double_flips and check > 0 and alarms == 0b11 << (check - 1))
-    }
 }
 
 proof fn check_bits_give_their_alarms(design: Design, check: Check) {

@@ -1,6 +1,16 @@
 // Finds the way from a table to its nearest winner. This file says what a nudge can rely on, and
 // nearest_search.stet has the search.
-part nearest_search, proofs/nearest
+//
+// The proof that the route is the best goes in four steps. The first three are in proofs/nearest/.
+// 1. winners.stet: a winner's columns never clash, and leave enough wire for one another. Those are
+//    the only grounds on which a draft refuses a column.
+// 2. search.stet: so a draft that `can_become` a winner still can once it has taken that winner's
+//    next column. Every column is tried, and a draft is otherwise dropped only if it already has
+//    more changes than the best route. So the answer `is_no_worse` than the route to any winner. It
+//    `is_genuine` too, since the game's own judge passes each table that's kept.
+// 3. distances.stet: a route between columns is true of the tables, so the answer `is_best`.
+// 4. The results at the end of this file follow from `is_best`, and say nothing of the search.
+part nearest_search, proofs/nearest/winners, proofs/nearest/search, proofs/nearest/distances
 
 import ./design {
   Alarms, Columns, Design, a_missing_wire_fits, columns_are_within_the_limits,
@@ -98,7 +108,7 @@ pub spec fn is_distance_to_a_win(count: Int, design: Design) -> Bool {
     }
 }
 
-// The results that README.md cites. The lemmas behind them are in proofs/nearest.stet.
+// The results that README.md cites. The lemmas behind them are in proofs/nearest/.
 
 pub proof fn the_count_is_exact(design: Design, route: Route) {
   require not wins(design), is_best(route, design)

@@ -1,4 +1,6 @@
 // The missions, in the order in which they teach their ideas.
+part proofs/missions
+
 import ./design { Design }
 import ./flight { meets_every_fault }
 import ./rules { Rules }
@@ -37,12 +39,6 @@ pub proof fn every_message_meets_every_fault() {
   claim every mission in missions { meets_every_fault(mission.rules, mission.message) }
 
   prove every_message_is_long_enough
-}
-
-pub proof fn no_missions_message_is_empty() {
-  claim every mission in missions { mission.message.size > 0 }
-
-  every_message_meets_every_fault()
 }
 
 pub const missions: List<Mission> = [

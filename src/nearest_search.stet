@@ -1,5 +1,5 @@
 // The search behind `best_route`, which drafts winners a column at a time. The words that a
-// function's claims use are defined just above it.
+// function's claims use are defined above it.
 part of nearest
 
 // Whether the first table has this wire, and the second doesn't.

@@ -20,6 +20,8 @@ proof fn most_first_turns_are_zero(design: Design, message: Str) {
   if verdict.first_flaw(design) is some(flaw)
       and design.rules.faults().find(flaw.victim()) is some(turn) {
     the_victim_damages_data(design, flaw)
+
+    // The word that the victim strikes in its usual turn is full, so its damage garbles a letter.
     prove (turn + 1) * design.rules.bits <= message.size * 8
   }
 }

@@ -3,6 +3,4 @@ part of missions
 
 pub proof fn no_missions_message_is_empty() {
   claim every mission in missions { mission.message.size > 0 }
-
-  every_message_meets_every_fault()
 }

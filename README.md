@@ -1,12 +1,32 @@
 # Guard the Satellite's Bits
-A terminal puzzle in ten missions. You wire a table of parity checks so that every fault in a satellite's memory sounds its own set of alarms. Then you launch, and watch a message survive or be garbled. Later missions add failing check bits, neighboring double flips and limits on wiring.
+This is a terminal puzzle that teaches how parity checks find and repair errors. It was made for students at an aerospace summer school. Radiation flips bits in a satellite's memory, and you wire a table of checks so that every fault sounds its own set of alarms. Then you launch, and watch a message survive or be garbled. There are ten missions, and the later ones add failing check bits, neighboring double flips and limits on wiring.
+
+## Try it
+Build the game with the Stet toolchain, and run it in a UTF-8 terminal of at least 80 by 24:
 
     stet build
     tmp/main
 
-It needs a UTF-8 terminal of at least 80 by 24. Nothing is saved, and every mission is open from the start.
+Press Enter to start the first mission. Press `1` to wire check A to bit 1, `j` to move down, and `2` to wire check B to bit 2. Leaving out the briefing and the borders, you now see:
 
-The colors are chosen for a dark background. `NO_COLOR=1` turns them off, and loses no information.
+    bit  1  2  3
+     A   ●  ·  ·
+     B   · [●] ·
+
+    1   A· ok
+    2   ·B ok
+    3   ·· missed
+
+    Missed: a flip of bit 3 sounds no alarm.
+
+A flip of bit 1 sounds alarm A, and a flip of bit 2 sounds alarm B, but nothing watches bit 3. Press `3`, `k` and `3` to wire it to both checks. Its line becomes `3   AB ok`. Press Enter to launch, and about four seconds later the screen says:
+
+    Received  HELLO FROM ORBIT
+
+    MISSION WON. The message survived.
+    Radiation struck all 43 words, and your checks repaired every one.
+
+Press Enter for the next mission, or `q` and then `y` to quit.
 
 ## Playing
 Each row of the table is a check, and each column is a bit. A check sounds its alarm when an odd number of the bits that it watches have flipped. Below the table, each fault is marked `ok`, `missed`, or `= 2` if it looks like fault 2. Make them all `ok`.
@@ -14,7 +34,7 @@ Each row of the table is a check, and each column is a bit. A check sounds its a
 | Key | What it does |
 |-|-|
 | Arrows, or `h` `j` `k` `l` | Move. After a flight, step through its words |
-| Space | Toggle the wire under the cursor |
+| Space | Toggle the wire under the cursor. On the menu, start a mission |
 | `1` to `8` | Toggle that bit in the cursor's row |
 | Enter | Start a mission, launch, skip ahead or continue |
 | `u`, `c` | Undo, clear |
@@ -25,18 +45,21 @@ Each row of the table is a check, and each column is a bit. A check sounds its a
 | Ctrl-C | Quit without asking, with status 130, except in the message box |
 | Ctrl-Z | Suspend the game, even in the message box. Nothing is lost when it's resumed |
 
+Every mission is open from the start. Nothing is saved, so `q` asks first if any mission has a wire, a win or a step that can be undone.
+
 A win earns a ★. If a nudge has named one of the mission's wires before its first win, or its solution has been shown, it earns a ☆ instead. Both count as won, for the menu's total and for graduating. The tip and a first `n` are free.
 
 Your own message has up to 60 printable ASCII characters, and typing one isn't help. Every mission sends it in place of its own, until you keep an empty one or the program ends. A short message doesn't make a mission easier: if it would end before your design's flaw is met, that flaw's fault strikes first.
 
-`q` asks first if any mission has a wire, a win or a step that can be undone. When a flight ends by itself, its verdict ignores Enter for half a second, so that a late skip doesn't dismiss it.
+When a flight ends by itself, its verdict ignores Enter for half a second, so that a late skip doesn't dismiss it.
 
+The colors are chosen for a dark background. `NO_COLOR=1` turns them off, and loses no information.
+
+### Alt and pastes
 A key typed with Alt does nothing, on any screen or in any box. What a terminal sends sets some limits:
 - It sends Alt and a key just as it sends Esc and that key. So an Esc that another key follows within about 50 ms counts as Alt, and both are ignored.
 - A key that the terminal library doesn't know, such as the keypad's 5 with Num Lock off, never reaches the game. If a terminal sends it after an Esc for Alt, the Esc counts by itself.
 - A paste that the terminal doesn't mark as one can't be told from typing, so its line break is an Enter.
-
-To win the first mission, press Enter, `1`, `3`, `j`, `2`, `3` and Enter.
 
 ## The missions
 | Mission | Bits | Checks | Failing check bits | Double flips | Wires in all | Wires on a check |
@@ -53,6 +76,8 @@ To win the first mission, press Enter, `1`, `3`, `j`, `2`, `3` and Enter.
 | 10. Graduation Flight | 8 | 5 | yes | yes | 20 | 5 |
 
 ## What's proved
+Stet's prover checks these statements for every possible input, when you run `stet prove`.
+
 ### Designs
 - A mission lists every fault that its terms allow, once each, and no other: a flip of each data bit, of each check bit if those can fail, and of each two neighbors among them if it has double flips.
 - For any flip of one bit or two, a check sounds its alarm exactly when it watches an odd number of them.
@@ -89,20 +114,21 @@ To win the first mission, press Enter, `1`, `3`, `j`, `2`, `3` and Enter.
 - A request to quit asks first if any mission has a wire, a win or a step that can be undone, and changes none of those. Otherwise it quits at once.
 
 ## What's only tested
-The proofs stop at the game's state. They don't cover what's drawn from it, or which key does what, except that only Enter can keep a message.
-- That the missions have the terms in the table above. The proofs take the terms as given, so one test repeats the table, and another fills each mission's table from the keyboard until its limits stop it.
-- The wiring screen: its table, gauges, lamps, marks, verdict and refusals, and moving, undoing and clearing. In all ten missions, they're compared after each key with a plain model, src/support/model.tests, which calls none of the game's code.
-- That `n` asks for a nudge on the wiring screen alone, what its line says, and that it lasts until the table changes. The model finds its own nudges by trying every set of changes, for any table in missions 1 and 3, and near a winner in the others.
-- That a nudge always answers, and within half a second. test/run.stet times the table with the longest search, mission 4's empty one, which takes about a tenth of a second.
-- That the solution is only shown by a request that counts as help, how the stars are drawn, and what the screens say that help costs.
-- The flight's screen, against the same model: the message, the word on view, the verdict and the number of garbled letters that it shows. A rejection ends on a word that its flaw ruined, and a short message's faults begin at another turn only when that needs it.
-- That `m` opens the box on the wiring screen alone, and that no key there, with any modifiers, ends the game or gets past the box to the screen behind it. Which keys add, erase, keep and cancel, and what the box shows. That a message isn't an undo step, or work that `q` asks about. test/run.stet sends the longest message in the built program.
-- That a key typed with Alt changes nothing. Every ASCII key, the arrows and a few others are tried on each screen and in each box, by running the real main on a simulated terminal. That Esc by itself goes back, and that Ctrl-C closes the message box and quits anywhere else.
-- That what's right is green and what's wrong is red, and which faults and bits are highlighted. That `NO_COLOR=1` takes the wiring screen's colors away, and leaves its text and highlights.
-- That `q` makes the request to quit, that Enter asks to skip or continue, and that the half second is measured by the real clock. That the other keys work during it.
-- The order of the faults, and so which flaw is named and which of two alike faults is blamed.
-- That all 48 tables that follow mission 8's tip win, with no dead end on the way, and that six of the seven that follow mission 9's do. In the other missions, that most students win who take a cheapest column that doesn't clash, in the tip's order.
-- The menu, the briefings, the dialogs, quitting and small terminals. The tests win all ten missions from the keyboard, and test/run.stet plays the first in the built program.
+The proofs stop at the game's state. They don't cover what's drawn from it, or which key does what, except that only Enter can keep a message. Tests cover those, and `stet test --scripts` runs them.
+
+**The missions.** The proofs take each mission's terms as given. So one test repeats the table above, and another fills each mission's table from the keyboard until its limits stop it. The tests also win all ten missions from the keyboard, and play the example at the top of this page.
+
+**The wiring screen and the flight.** The tests compare these screens with a plain model of the puzzle, which calls none of the game's code. In all ten missions, they check the table, the gauges, the faults' marks and the refusals after each key. For a flight, they check the message, the word on view, the verdict and the count of garbled letters. The model also settles the order of the faults, and so which flaw is named and which of two alike faults is blamed. It's only tested that a rejection ends on a word that its flaw ruined, and that a short message's faults begin at another turn only when they have to.
+
+**Nudges and stars.** Tests check where `n` works, what its line says and how long that lasts. The model finds its own nudges by trying every set of changes, for any table in missions 1 and 3, and near a winner in the others. It isn't proved that a nudge always answers, or that it does so within half a second. A script times the longest search, for mission 4's empty table, which takes about a tenth of a second. Tests also check how the stars are drawn, what the screens say that help costs, and that a solution is never shown without counting as help.
+
+**The message box.** Tests check that `m` opens the box on the wiring screen alone, what the box shows, and which keys add, erase, keep and cancel. They try every key there with every modifier, and none ends the game or reaches the screen behind. They also check that a message isn't an undo step, or work that `q` asks about. The script sends the longest message in the built program.
+
+**The other keys.** The tests run the real program on a simulated terminal, and type every ASCII key, the arrows and a few others with Alt, on each screen and in each box. They check Esc, `q` and Ctrl-C too. They check that the verdict's half second is measured by the clock, and that the other keys work during it.
+
+**The tips.** All 48 tables that follow mission 8's tip win, with no dead end on the way, and so do six of the seven that follow mission 9's. In the other missions, most simulated students win by taking a cheapest column that doesn't clash, in the tip's order.
+
+**The rest of what you see.** The menu, the briefings, the dialogs, the command line and terminals of other sizes are tested. So are the colors and the highlights, and that `NO_COLOR=1` takes away the wiring screen's colors and nothing else.
 
 Except in working out a launch, an index or a sum that isn't proved safe is checked at run time. Nothing checks that the colors are easy to read in your terminal, or that the briefings and the tips are easy to follow.
 
@@ -111,10 +137,35 @@ Except in working out a launch, an index or a sum that isn't proved safe is chec
 |-|-|
 | memory, rules, design, verdict | Faults, a puzzle's terms, the table and its alarms, and the judge |
 | repair, flight | What the satellite does with a word, and with a message |
-| nearest | The search for a table's nearest winner, which a nudge follows |
-| proofs/ | The lemmas behind the claims of design, repair, flight and nearest |
+| nearest, nearest_search | What a nudge can rely on, with an outline of its proof, and the search for a table's nearest winner |
 | missions | The ten missions and their solutions |
 | bench, outbox, playback, app | The state of the game |
-| view, menu_view, bench_view, flight_view, message_view, dialogs, look, wording | The screens and their keys |
+| view, menu_view, bench_view, flight_view, message_view, dialogs, look, wording | The screens and boxes, and their keys |
 | keyboard | Ignoring Alt, and telling it from Esc |
-| support/ | The plain model, and a player who presses keys, which the screens' tests share |
+| main | The command line, and taking over the terminal |
+| proofs/ | The helper lemmas, by module |
+| support/ | What the tests share |
+
+A module has its own claims, the words that they use, and any result that this page cites. A lemma that only helps to prove those goes in proofs/. [NOTES.md](NOTES.md) has the rules that a change must keep.
+
+### Where a test belongs
+A test of one module or one screen goes in the .tests file of the same name, and view.tests has those of the terminal's size. A rule that reaches across modules has a file of its own:
+
+| In src/ | What it tests |
+|-|-|
+| wiring_limits.tests | Running into a mission's limits at the keyboard |
+| nudges.tests, tips.tests, stars.tests | The key `n`, what the tips advise, and which star a win earns |
+| verdict_hold.tests | The verdict's half second |
+| quitting.tests, ctrl_c.tests | The keys `q` and Ctrl-C |
+| command_line.tests | `--help` and unknown options |
+| whole_game.tests | Playing from screen to screen |
+
+test/run.stet is the script that plays the built program, for what needs real time.
+
+| In src/support/ | What it gives a test |
+|-|-|
+| player.tests, game.tests | A `Player` presses keys on the view alone, and a `Game` runs the real main |
+| tables.tests | The keys that wire a table from its columns, such as "A, B, AB" |
+| places.tests | Every screen and box, and the keys that lead there |
+| layout.tests | The parts of the screen, by name |
+| model.tests | The plain model, which must never share code with the game |

@@ -1,6 +1,28 @@
 // These tests play from one screen to the next, and aren't about any one of them.
+import ./support/layout { Part }
 import ./support/player { Player, enter }
 import ./verdict
+
+// The keys are written out, as README.md gives them.
+test "the example in README.md runs as shown" {
+  var player = Player.new()
+  unfinished = player.press("{enter}1j2")
+  expect Part.wiring_panel.rows(unfinished)[..3] == ["bit 1 2 3", "A ● · ·", "B · [●] ·"]
+  expect Part.fault_list.text(unfinished) == "1 A· ok 2 ·B ok 3 ·· missed"
+  expect Part.status.text(unfinished) == "Missed: a flip of bit 3 sounds no alarm."
+  expect player.press("3k3").contains("3   AB ok")
+
+  _ = player.press(enter)
+  ending = player.watch_for(5s)
+  expect ending.contains("Received  HELLO FROM ORBIT")
+  expect Part.outcome.text(ending)
+    == "MISSION WON. The message survived. "
+      + "Radiation struck all 43 words, and your checks repaired every one."
+  expect player.press(enter).contains("Mission 2:")
+
+  _ = player.press("qy")
+  expect player.session.has_quit()
+}
 
 test "the whole game can be won from the keyboard" {
   var player = Player.at(1)

@@ -40,14 +40,14 @@ Each row of the table is a check, and each column is a bit. A check sounds its a
 | `u`, `c` | Undo, clear |
 | `n` | Nudge: say how many changes the table is from a win, and which bit to look at. Again, name the wire and move to it |
 | `t` | Show a tip, and then `s` shows a solution |
-| `m` | Type a message of your own. Enter keeps it, and Esc or Ctrl-C leaves it as it was |
+| `m` | Type a message of your own. Backspace erases, Enter keeps it, and Esc or Ctrl-C leaves it as it was |
 | `?`, Esc, `q` | Help, back, quit |
 | Ctrl-C | Quit without asking, with status 130, except in the message box |
 | Ctrl-Z | Suspend the game, even in the message box. Nothing is lost when it's resumed |
 
 Every mission is open from the start. Nothing is saved, so `q` asks first if any mission has a wire, a win or a step that can be undone.
 
-A win earns a ★. If a nudge has named one of the mission's wires before its first win, or its solution has been shown, it earns a ☆ instead. Both count as won, for the menu's total and for graduating. The tip and a first `n` are free.
+You win a mission by launching a table whose faults are all `ok`, and it stays won whatever you do to the table afterward. A win earns a ★. It earns a ☆ instead if, before that first win, a nudge named one of the mission's wires or its solution was shown. Both count as won, for the menu's total and for graduating. The tip and a first `n` are free.
 
 Your own message has up to 60 printable ASCII characters, and typing one isn't help. Every mission sends it in place of its own, until you keep an empty one or the program ends. A short message doesn't make a mission easier: if it would end before your design's flaw is met, that flaw's fault strikes first.
 
@@ -62,6 +62,8 @@ A key typed with Alt does nothing, on any screen or in any box. What a terminal 
 - A paste that the terminal doesn't mark as one can't be told from typing, so its line break is an Enter.
 
 ## The missions
+Some missions limit the wires in the whole table, or on each check. A wire that would pass a limit is refused when you place it.
+
 | Mission | Bits | Checks | Failing check bits | Double flips | Wires in all | Wires on a check |
 |-|-|-|-|-|-|-|
 | 1. First Light | 3 | 2 | | | | |
